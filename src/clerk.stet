@@ -1,0 +1,38 @@
+// The village clerk, who turns one footstep's tremor times into a patch of possible cells. The
+// clerk is given tremors and nothing else, not even the moment when the foot landed.
+import ./area { Area }
+import ./tremors { Millis, Tremor, explains, travel_time }
+import ./valley { Cell }
+
+// Returns a moment when a footstep on `cell` would have made the recorded times, if there is one.
+// Each tremor allows a window of moments, and the windows have to overlap.
+fn moment_of_step(cell: Cell, recorded: [Tremor]) -> Millis? {
+  claim if result is some(moment) { explains(cell, moment, recorded) }
+  claim if result is none {
+    every moment: Millis { not explains(cell, moment, recorded) }
+  }
+
+  var earliest = Int.min_value(), latest = Int.max_value()
+  for at, tremor in recorded {
+    invariant earliest <= latest and explains(cell, earliest, recorded[..at])
+    invariant every moment: Millis {
+      (earliest <= moment <= latest) == explains(cell, moment, recorded[..at])
+    }
+
+    middle = tremor.time - travel_time(cell, tremor.place)
+    earliest = max(earliest, middle - tremor.error)
+    latest = min(latest, middle + tremor.error)
+    if earliest > latest { return none }
+  }
+
+  earliest
+}
+
+pub fn locate(recorded: [Tremor]) -> Area {
+  // The patch is exactly the cells that are consistent with the times.
+  claim every cell: Cell {
+    result.has(cell) == any moment: Millis { explains(cell, moment, recorded) }
+  }
+
+  Area.of(cell => moment_of_step(cell, recorded) is not none)
+}
