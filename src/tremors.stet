@@ -12,9 +12,7 @@ pub fn travel_time(from: Cell, to: Cell) -> Millis {
   claim result >= 0
   claim result * result <= squared_travel_time(from, to) < (result + 1) * (result + 1)
 
-  across = from.x - to.x
-  down = from.y - to.y
-  ((across * across + down * down) * millis_per_cell * millis_per_cell).isqrt()
+  (from.squared_distance_to(to) * millis_per_cell * millis_per_cell).isqrt()
 }
 
 spec fn squared_travel_time(from: Cell, to: Cell) -> Int {

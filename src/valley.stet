@@ -18,6 +18,23 @@ pub const all_cells: List<Cell> = List.filled_by(cell_count, index => cell_at(in
 // The distance in moves, where a move may be diagonal.
 pub fn Cell.steps_to(self, other: Cell) -> Int { max((@x - other.x).abs(), (@y - other.y).abs()) }
 
+pub fn Cell.squared_distance_to(self, other: Cell) -> Int {
+  (@x - other.x) * (@x - other.x) + (@y - other.y) * (@y - other.y)
+}
+
+pub fn Cell.shifted(self, across: Int, down: Int) -> Cell? {
+  Cell { x: try Column.of(@x + across), y: try Row.of(@y + down) }
+}
+
+const around = [(-1, -1), (0, -1), (1, -1), (-1, 0), (1, 0), (-1, 1), (0, 1), (1, 1)]
+
+// The cells that share a side or a corner with this one.
+pub fn Cell.touching(self) -> List<Cell> {
+  claim every cell in result { cell.steps_to(self) == 1 }
+
+  around.filter_map(((across, down)) => @shifted(across, down))
+}
+
 // A windowsill's key is its letter on the map. The first four are in the village.
 pub table Sill | key: Char | title: Str | cell: Cell {
   bakery       | 'a'       | "Bakery"   | Cell { x: 11, y: 7 }
