@@ -36,3 +36,17 @@ pub fn locate(recorded: [Tremor]) -> Area {
 
   Area.of(cell => moment_of_step(cell, recorded) is not none)
 }
+
+// What the clerk pins up after a footstep: the times, and what follows from them.
+pub type Report { pub readonly tremors: List<Tremor>, pub readonly patch: Area }
+  // No report has a patch that came from anything but its own times.
+  claim every cell: Cell {
+    @patch.has(cell) == any moment: Millis { explains(cell, moment, @tremors) }
+  }
+
+pub fn Report.new(take recorded: List<Tremor>) -> Report {
+  claim result.tremors == recorded
+
+  patch = locate(recorded)
+  Report { tremors: recorded, patch }
+}

@@ -1,0 +1,75 @@
+import ./glasses as all_glasses
+
+fn glasses_on(sills: [Sill]) -> Glasses {
+  var glasses = Glasses.new(sills.size)
+  for sill in sills { _ = glasses.fill(sill) }
+  glasses
+}
+
+// Runs until the clerk's next report, and returns where the foot landed.
+fn Tracker.follow_step(edit self, glasses: Glasses) -> Cell {
+  while @tick(glasses, []) is not :reported {}
+  @giant.cell
+}
+
+test "each wet glass trembles once, and the step is in the patch" (
+  seed: u32,
+  start: Cell,
+  sills: List<Sill>,
+) {
+  var tracker = Tracker.new(start, random.new(seed))
+  for _ in 0..3 {
+    step = tracker.follow_step(glasses_on(sills))
+    expect tracker.report.patch.has(step)
+    expect tracker.report.tremors.size == Set.of(sills).size
+    expect sills.all(sill => tracker.report.tremors.any(tremor => tremor.place == sill.cell))
+  }
+}
+
+test "a near glass trembles before a far one" {
+  glasses = glasses_on([:elm, :ivy])
+  var tracker = Tracker.new(Cell { x: 22, y: 14 }, random.new(1))
+  while not tracker.is_trembling(:ivy) { _ = tracker.tick(glasses, []) }
+  expect not tracker.is_trembling(:elm) and tracker.report.tremors.is_empty()
+  _ = tracker.follow_step(glasses)
+  expect tracker.is_trembling(:elm) and not tracker.is_trembling(:ivy)
+}
+
+test "a dry glass says nothing, and a low one owns up to a larger error" {
+  var glasses = glasses_on([:elm, :ivy, :inn])
+  glasses.evaporate(:elm, all_glasses.full)
+  glasses.evaporate(:ivy, all_glasses.full - 1)
+  var tracker = Tracker.new(Cell { x: 14, y: 10 }, random.new(1))
+  _ = tracker.follow_step(glasses)
+  expect tracker.report.tremors.map(tremor => (tremor.place, tremor.error))
+    == [(Sill.inn.cell, 30), (Sill.ivy.cell, 70)]
+}
+
+test "the patch grows back to the whole valley when the glasses are gone" {
+  var tracker = Tracker.new(Cell { x: 14, y: 8 }, random.new(1))
+  _ = tracker.follow_step(glasses_on([:elm, :gorse, :juniper]))
+  expect tracker.report.patch.size() < 10
+  _ = tracker.follow_step(glasses_on([]))
+  expect tracker.report.patch.size() == 532
+}
+
+test "a glass that's set down after the shaking has passed misses that step" {
+  var tracker = Tracker.new(Cell { x: 22, y: 14 }, random.new(1))
+  while not tracker.is_trembling(:inn) { _ = tracker.tick(glasses_on([:inn, :elm]), []) }
+  _ = tracker.follow_step(glasses_on([:inn, :elm, :ivy]))
+  expect tracker.report.tremors.map(tremor => tremor.place) == [Sill.inn.cell, Sill.elm.cell]
+}
+
+test "the recorded times wander over the whole stated error" {
+  glasses = glasses_on([:elm])
+  var tracker = Tracker.new(Cell { x: 14, y: 8 }, random.new(1)), slips = List<Int>()
+  while slips.size < 100 {
+    :landed(cell) = tracker.tick(glasses, []) else continue
+    arrival = tracker.now + travel_time(cell, Sill.elm.cell)
+    _ = tracker.follow_step(glasses)
+    slips.push(tracker.report.tremors[0].time - arrival)
+  }
+
+  expect slips.all(slip => slip.abs() <= 30)
+  expect slips.any(slip => slip < -25) and slips.any(slip => slip > 25)
+}
