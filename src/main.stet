@@ -6,19 +6,26 @@ import io
 import screen_io { ScreenIo }
 import terminal
 import extra/term_ui as ui
+import ./game { Game }
 import ./view
 
 // Track an unseen giant by the trembling of glasses of water.
-data Options is cli.Cli {}
+data Options {
+  seed: Int?,  // play the game with this number again
+}
+
+Options is cli.Cli { seed as "--seed N" }
 
 // How long the program has to finish after a signal such as SIGTERM.
 const time_to_stop = 5s
 
 // Takes over the terminal, runs the view until it ends, and then puts the terminal back.
-fn run_on_screen() -> ui.Ending {
-  var state = 0
+fn run_on_screen(edit game: Game) -> ui.Ending {
+  options = ui.Options { uses_mouse: false }
   (ending, received) = terminal.full_screen(time_to_stop, screen => with ScreenIo = screen.io() {
-    ui.run(edit state, (edit _draft, edit provider) => with ui.View = edit provider { view.show() })
+    ui.run(edit game, options, (edit draft, edit provider) => with ui.View = edit provider {
+      view.show(edit draft)
+    })
   })
 
   // If a signal stopped the program, it exits by that signal once main has returned.
@@ -27,8 +34,9 @@ fn run_on_screen() -> ui.Ending {
 }
 
 fn main() -> u8 {
-  _ = cli.read<Options>("footsteps") catch e { return cli.report(e) }
-  ending = run_on_screen() catch e {
+  options = cli.read<Options>("footsteps") catch e { return cli.report(e) }
+  var game = Game.new(options.seed else Random.below(1_000_000))
+  ending = run_on_screen(edit game) catch e {
     return io.report(1, "footsteps: can't use the terminal: {e}")
   }
 

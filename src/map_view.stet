@@ -1,30 +1,73 @@
 // Draws the valley. A cell is two columns wide, which makes it about square.
 import extra/tui { Frame }
-import ./inks
+import ./game { Game }
+import ./glasses
+import ./inks { Ink, Paper }
 import ./valley { Cell, Sill }
 
 pub const columns = 2 * valley.width
 
-data Tile { text: Text, ink: inks.Ink }
+pub data Tile { text: Text, ink: Ink }
 
+// A building that nothing is drawn over is a farm that's yet to be cleared.
 table ground_tile(ground: valley.Ground) -> Tile {
-  :meadow   => Tile { text: "· ", ink: :grass }
-  :woods    => Tile { text: "♣♣", ink: :woods }
-  :pond     => Tile { text: "~~", ink: :pond }
-  :building => Tile { text: "♣♣", ink: :woods }
+  :meadow             => Tile { text: "· ", ink: :grass }
+  :woods or :building => Tile { text: "♣♣", ink: :woods }
+  :pond               => Tile { text: "~~", ink: :pond }
 }
 
-fn put(edit frame: Frame, cell: Cell, tile: Tile) {
-  frame.put(2 * cell.x, cell.y, tile.text, tile.ink.on(:fog))
+pub const barn_tile = Tile { text: "▟▙", ink: :barn }
+pub const well_tile = Tile { text: "()", ink: :water }
+pub const patch_tile = Tile { text: "▒▒", ink: :patch }
+
+pub fn water_ink(game: Game, sill: Sill) -> Ink {
+  if game.tracker.is_trembling(sill) { return :ripple }
+  match game.glasses.error_at(sill) {
+    none => :alarm
+    some(error) => if error == glasses.fresh_error { :water } else { :low_water }
+  }
 }
 
-pub fn draw() -> Frame {
+const water_levels = ["▁", "▂", "▃", "▄", "▅", "▆", "▇"]
+
+fn sill_tile(game: Game, sill: Sill) -> Tile {
+  water = game.glasses.water_at(sill) else return Tile { text: "⌂{sill.key}", ink: :strong }
+  mark = if game.tracker.is_trembling(sill) {
+    "≈"
+  } else if water == 0 {
+    "×"
+  } else {
+    water_levels[(water - 1) * water_levels.size / glasses.full]
+  }
+
+  Tile { text: "{mark}{sill.key}", ink: water_ink(game, sill) }
+}
+
+// What stands on each cell, in the order of `all_cells`.
+fn scenery(game: Game) -> List<Tile?> {
+  var tiles: List<Tile?> = valley.all_cells.map(_ => none)
+  tiles[valley.barn.index()] = barn_tile
+  tiles[valley.well.index()] = well_tile
+  for sill in Sill.all { tiles[sill.cell.index()] = sill_tile(game, sill) }
+  tiles
+}
+
+// The color behind a cell, and a pattern for when nothing stands on it, which is all that a
+// terminal without colors shows.
+data Shading { paper: Paper, pattern: Tile? = none }
+
+fn shading(game: Game, cell: Cell) -> Shading {
+  if game.tracker.report.patch.has(cell) { return Shading { paper: :patch, pattern: patch_tile } }
+  Shading { paper: :fog }
+}
+
+pub fn draw(game: Game) -> Frame {
   var frame = Frame.new((columns, valley.height))
-  for cell in valley.all_cells { put(edit frame, cell, ground_tile(cell.ground())) }
-  put(edit frame, valley.barn, Tile { text: "▟▙", ink: :barn })
-  put(edit frame, valley.well, Tile { text: "()", ink: :water })
-  for sill in Sill.all {
-    put(edit frame, sill.cell, Tile { text: "⌂{sill.key}", ink: :strong })
+  for index, standing in scenery(game) {
+    cell = valley.all_cells[index]
+    shade = shading(game, cell)
+    tile = standing else shade.pattern else ground_tile(cell.ground())
+    frame.put(2 * cell.x, cell.y, tile.text, tile.ink.on(shade.paper))
   }
 
   frame

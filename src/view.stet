@@ -1,36 +1,49 @@
-// Lays out the screen, and connects it to the keys.
+// Lays out the screen, and connects it to the keys and the clock.
 import extra/term_ui as ui
 import extra/tui { Frame }
-import ./inks { Ink }
+import ./game { Game }
+import ./inks { write }
 import ./map_view
+import ./panel_view
+import ./tracking
+import ./valley { Sill }
 
 const columns = 80
 const rows = 24
+const tick = Duration.from_ms(tracking.tick_millis)
 
-pub fn show() {
+// This runs again after every key or timer, so the state changes only inside a handler.
+pub fn show(edit game: Game) {
   if ui.is_pressed(:char('q')) { ui.quit() }
-  ui.canvas((edit frame) => {
-    if frame.columns < columns or frame.rows < rows { return ask_for_room(edit frame) }
-    clear(edit frame)
-    frame.put_frame((frame.columns - columns) / 2, (frame.rows - rows) / 2, draw())
+  ui.with_size((window_columns, window_rows) => {
+    // The clock stops while the valley can't be seen.
+    if window_columns < columns or window_rows < rows {
+      return ui.text(
+        "The valley needs {columns} by {rows}. Enlarge the window, or press q to quit."
+      )
+    }
+
+    handle_keys(edit game)
+    if ui.every("tick", tick) { game.tick() }
+    ui.canvas((edit frame) => {
+      frame.put_frame(0, 0, inks.blank_page(frame.columns, frame.rows))
+      frame.put_frame((window_columns - columns) / 2, (window_rows - rows) / 2, draw(game))
+    })
   })
 }
 
-fn ask_for_room(edit frame: Frame) {
-  frame.put(0, 0, "The valley needs {columns} by {rows}.", tui.Style {})
-  frame.put(0, 1, "Enlarge the window.", tui.Style {})
+fn handle_keys(edit game: Game) {
+  for sill in Sill.all {
+    if ui.is_pressed(:char(sill.key)) { _ = game.glasses.fill(sill) }
+    if ui.is_pressed(:char(sill.key.upper_ascii())) { _ = game.glasses.fetch(sill) }
+  }
 }
 
-fn clear(edit frame: Frame) {
-  blank = " ".repeat(frame.columns)
-  for row in 0..frame.rows { frame.put(0, row, blank, Ink.plain.on(:page)) }
-}
-
-fn draw() -> Frame {
-  var frame = Frame.new((columns, rows))
-  clear(edit frame)
-  frame.put(0, 0, "Footsteps in the Water Glass", Ink.strong.on(:page))
-  frame.put_frame(0, 1, map_view.draw())
-  frame.put(0, rows - 1, "q quit", Ink.faint.on(:page))
+fn draw(game: Game) -> Frame {
+  var frame = inks.blank_page(columns, rows)
+  write(edit frame, 0, 0, "Footsteps in the Water Glass", :strong)
+  frame.put_frame(0, 1, map_view.draw(game))
+  frame.put_frame(map_view.columns + 1, 1, panel_view.draw(game))
+  write(edit frame, 0, rows - 1, "a-l set or refill  A-L fetch  q quit", :faint)
   frame
 }

@@ -1,16 +1,71 @@
 // A Session runs the view with no terminal.
 
-fn screen_at(size: (Int, Int)) -> Text {
-  var session = ui.Session.new(size)
-  session.render((edit provider) => with ui.View = edit provider { show() }).text()
+type Player { game: Game, session: ui.Session }
+
+fn Player.new(size: (Int, Int) = (80, 24)) -> Player {
+  var player = Player { game: Game.new(1), session: ui.Session.new(size) }
+  _ = player.look()
+  player
+}
+
+fn Player.look(edit self) -> Frame {
+  @session.render((edit provider) => with ui.View = edit provider { show(edit @game) })
+}
+
+fn Player.sees(edit self, text: Str) -> Bool { @look().text().contains(text) }
+
+fn Player.press(edit self, keys: Str) {
+  @session.send_keys(keys)
+  _ = @look()
+}
+
+fn Player.wait(edit self, time: Duration) {
+  for _ in 0..time.ms() / tick.ms() {
+    @session.advance(tick)
+    _ = @look()
+  }
+}
+
+// The color behind each cell of the map.
+fn Player.backgrounds(edit self) -> List<tui.Color> {
+  lines = @look()
+    .runs()
+    .map(line => line.flat_map(run => { List.filled(run.text.char_count(), run.style.background) }))
+
+  valley.all_cells.map(cell => lines[1 + cell.y][2 * cell.x])
 }
 
 test "the map shows the barn, the well and the sills" {
-  screen = screen_at((80, 24))
-  expect screen.contains("▟▙") and screen.contains("()") and screen.contains("⌂a")
+  var player = Player.new()
+  expect player.sees("▟▙") and player.sees("()") and player.sees("⌂a")
 }
 
-test "a small window is told what it needs" {
-  expect screen_at((each(40, 79), 24)).contains("needs 80 by 24")
-  expect screen_at((80, 23)).contains("needs 80 by 24")
+test "a letter sets a glass on its sill, and a capital fetches it" {
+  var player = Player.new()
+  player.press("a")
+  expect player.sees("a Bakery") and player.sees("2 in hand") and not player.sees("⌂a")
+  player.press("A")
+  expect player.sees("3 in hand") and player.sees("⌂a")
+}
+
+test "the highlighted cells are the clerk's patch" {
+  var player = Player.new()
+  expect player.sees("Could be anywhere!")
+  player.press("abc")
+  player.wait(3s)
+  patch = player.game.tracker.report.patch
+  expect player.sees("Patch of {patch.size()} cell") and player.sees("+0 ±30 ms")
+  for index, color in player.backgrounds() {
+    expect (color == :numbered(inks.Paper.patch.color)) == patch.has(valley.all_cells[index])
+  }
+}
+
+test "a small window is told what it needs, and the clock waits" {
+  var player = Player.new(each((40, 24), (79, 24), (80, 23)))
+  player.wait(1s)
+  expect player.sees("needs 80 by 24") and player.game.tracker.now == 0
+}
+
+test "a screen of any size can be drawn" (width: u8, height: u8) {
+  _ = Player.new((Int(width), Int(height)))
 }

@@ -1,0 +1,61 @@
+// Draws the panel beside the map: the glasses, and the clerk's notes on the last footstep.
+import extra/tui { Frame }
+import ./clerk { Report }
+import ./game { Game }
+import ./glasses
+import ./inks { write }
+import ./map_view
+import ./valley { Sill }
+
+const columns = 23
+const gauge_columns = 10
+
+pub fn draw(game: Game) -> Frame {
+  var frame = inks.blank_page(columns, valley.height)
+  draw_glasses(edit frame, 0, game)
+  draw_notes(edit frame, 7, game.tracker.report)
+  frame
+}
+
+fn draw_glasses(edit frame: Frame, top: Int, game: Game) {
+  write(edit frame, 0, top, "GLASSES", :strong)
+  write(edit frame, 14, top, "{game.glasses.in_hand} in hand", :faint)
+  var row = top + 1
+  for sill in Sill.all {
+    water = game.glasses.water_at(sill) else continue
+    ink = map_view.water_ink(game, sill)
+    write(edit frame, 0, row, "{sill.key} {sill.title}", ink)
+    level = if water == 0 { "dry" } else { gauge(water, glasses.full, gauge_columns) }
+    write(edit frame, columns - gauge_columns, row, level, ink)
+    row += 1
+  }
+}
+
+// A bar that's empty only when `amount` is 0.
+pub fn gauge(amount: Int, total: Int, width: Int) -> Text {
+  filled = (amount * width).ceil_div(total)
+  "━".repeat(filled) + "┄".repeat(width - filled)
+}
+
+// Times are counted from the first tremor, since the clerk has no other moment to count from.
+fn draw_notes(edit frame: Frame, top: Int, report: Report) {
+  write(edit frame, 0, top, "CLERK'S NOTES", :strong)
+  in_order = report.tremors.sorted_by(tremor => tremor.time)
+  if in_order.is_empty() { write(edit frame, 0, top + 1, "No tremors.", :faint) }
+  for at, tremor in in_order {
+    sill = Sill.all.first_where(sill => sill.cell == tremor.place)
+      else panic("glasses stand only on sills")
+    delay = "+{tremor.time - in_order[0].time}".pad_start(5)
+    line = "{sill.key} {sill.title.pad_end(9)}{delay} ±{tremor.error} ms"
+    write(edit frame, 0, top + 1 + at, line, :plain)
+  }
+
+  size = report.patch.size()
+  verdict = if size == valley.cell_count {
+    "Could be anywhere!"
+  } else {
+    "Patch of {size.with_noun("cell", "cells")}"
+  }
+
+  write(edit frame, 0, top + 1 + max(in_order.size, 1), verdict, :notice)
+}
