@@ -9,6 +9,8 @@ pub table Ink | color: u8 | is_bold: Bool {
   grass       | 239       | false
   woods       | 65        | false
   pond        | 67        | false
+  stubble     | 101       | false
+  hay         | 220       | true
   barn        | 167       | false
   water       | 81        | true
   low_water   | 229       | true

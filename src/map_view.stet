@@ -18,6 +18,9 @@ table ground_tile(ground: valley.Ground) -> Tile {
 
 pub const barn_tile = Tile { text: "▟▙", ink: :barn }
 pub const well_tile = Tile { text: "()", ink: :water }
+pub const stack_tile = Tile { text: "▲ ", ink: :hay }
+const stubble_tile = Tile { text: ",,", ink: :stubble }
+const ruin_tile = Tile { text: "__", ink: :hay }
 pub const patch_tile = Tile { text: "▒▒", ink: :patch }
 
 pub fn water_ink(game: Game, sill: Sill) -> Ink {
@@ -48,7 +51,13 @@ fn scenery(game: Game) -> List<Tile?> {
   var tiles: List<Tile?> = valley.all_cells.map(_ => none)
   tiles[valley.barn.index()] = barn_tile
   tiles[valley.well.index()] = well_tile
-  for sill in Sill.all { tiles[sill.cell.index()] = sill_tile(game, sill) }
+  for sill in Sill.all {
+    if game.is_built(sill) { tiles[sill.cell.index()] = sill_tile(game, sill) }
+  }
+
+  for plot in game.farms.flat_map(farm => farm.field()) { tiles[plot.index()] = stubble_tile }
+  for plot in game.hay.ruins { tiles[plot.index()] = ruin_tile }
+  for plot in game.hay.stacks { tiles[plot.index()] = stack_tile }
   tiles
 }
 

@@ -34,6 +34,7 @@ pub fn show(edit game: Game) {
 
 fn handle_keys(edit game: Game) {
   for sill in Sill.all {
+    if not game.is_built(sill) { continue }
     if ui.is_pressed(:char(sill.key)) { _ = game.glasses.fill(sill) }
     if ui.is_pressed(:char(sill.key.upper_ascii())) { _ = game.glasses.fetch(sill) }
   }

@@ -40,6 +40,11 @@ test "the map shows the barn, the well and the sills" {
   expect player.sees("▟▙") and player.sees("()") and player.sees("⌂a")
 }
 
+test "only the farms that have been cleared are on the map" {
+  var player = Player.new()
+  expect player.look().text().count("⌂") == 6 and player.look().text().count("▲") == 6
+}
+
 test "a letter sets a glass on its sill, and a capital fetches it" {
   var player = Player.new()
   player.press("a")
