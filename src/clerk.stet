@@ -3,6 +3,7 @@
 import ./area { Area }
 import ./tremors { Millis, Tremor, explains, travel_time }
 import ./valley { Cell }
+import ./warning { Warning }
 
 // Returns a moment when a footstep on `cell` would have made the recorded times, if there is one.
 // Each tremor allows a window of moments, and the windows have to overlap.
@@ -38,15 +39,15 @@ pub fn locate(recorded: [Tremor]) -> Area {
 }
 
 // What the clerk pins up after a footstep: the times, and what follows from them.
-pub type Report { pub readonly tremors: List<Tremor>, pub readonly patch: Area }
+pub type Report { pub readonly tremors: List<Tremor>, pub readonly warning: Warning }
   // No report has a patch that came from anything but its own times.
   claim every cell: Cell {
-    @patch.has(cell) == any moment: Millis { explains(cell, moment, @tremors) }
+    @warning.patch.has(cell) == any moment: Millis { explains(cell, moment, @tremors) }
   }
 
 pub fn Report.new(take recorded: List<Tremor>) -> Report {
   claim result.tremors == recorded
 
-  patch = locate(recorded)
-  Report { tremors: recorded, patch }
+  warning = Warning.around(locate(recorded))
+  Report { tremors: recorded, warning }
 }

@@ -1,24 +1,31 @@
 // One game, and what happens on each tick of its clock.
 import random { Rng }
+import ./area { Area }
+import ./carts { Cart }
 import ./farms { Farm }
 import ./glasses { Glasses }
 import ./hay { Hay }
 import ./tracking { Tracker }
 import ./valley { Cell, Sill }
+import ./warning { Warning }
 
 const first_glasses = 3
 const first_farms = 2
 const first_stacks = 3
 const ticks_per_stack = 120
+const ticks_per_cart_turn = 4
 
 pub type Game {
   rng: Rng,
   ticks: Size = 0,
   // The farms that are yet to be cleared, in the order that they will be.
   wild_farms: List<Farm>,
-  pub readonly farms: List<Farm> = [],
+  // One for each farm that has been cleared.
+  pub readonly carts: List<Cart> = [],
   pub readonly hay: Hay = Hay.new(),
   pub readonly tracker: Tracker,
+  pub readonly surprises: Size = 0,
+  pub readonly false_alarms: Size = 0,
   pub glasses: Glasses = Glasses.new(first_glasses),
 }
 
@@ -34,9 +41,11 @@ pub fn Game.new(seed: Int) -> Game {
 
 fn Game.clear_farm(edit self) {
   farm = @wild_farms.remove(0)
-  @farms.push(farm)
+  @carts.push(Cart.new(farm))
   for _ in 0..first_stacks { @raise_stack(farm) }
 }
+
+pub fn Game.farms(self) -> List<Farm> { @carts.map(cart => cart.farm) }
 
 // Whether there's a house at this sill yet.
 pub fn Game.is_built(self, sill: Sill) -> Bool { @wild_farms.all(farm => farm.sill != sill) }
@@ -50,8 +59,39 @@ pub fn Game.tick(edit self) {
   @ticks += 1
   for sill in Sill.all { @glasses.evaporate(sill, 1) }
   if @ticks % ticks_per_stack == 0 {
-    for farm in copy @farms { @raise_stack(farm) }
+    for farm in @farms() { @raise_stack(farm) }
   }
 
-  if @tracker.tick(@glasses, @hay.stacks.keys()) is :landed(foot) { @hay.flatten(foot) }
+  @follow_giant()
+  if @ticks % ticks_per_cart_turn == 0 {
+    for edit cart in @carts { cart.take_turn(@tracker.report.warning, edit @hay) }
+  }
+}
+
+fn Game.follow_giant(edit self) {
+  // A cart outside the clerk's patch and its margin is never surprised.
+  claim @carts.size == (old @carts).size
+  claim every at, cart in old @carts {
+    if not (old @tracker).report.warning.zone.has(cart.cell) { @carts[at] == cart }
+  }
+
+  match @tracker.tick(@glasses, @hay.stacks.keys()) {
+    :quiet => {}
+    :reported(foot) => @false_alarms += @count_false_alarms(foot)
+    :landed(foot) => {
+      @hay.flatten(foot)
+      for edit cart in @carts {
+        if cart.feel_footstep(foot, edit @hay) { @surprises += 1 }
+      }
+    }
+  }
+}
+
+// A false alarm is a cart that the clerk stops, and wouldn't have stopped if the patch had been
+// just the cell where the foot landed.
+fn Game.count_false_alarms(self, foot: Cell) -> Size {
+  needed = Warning.around(Area.of(cell => cell == foot))
+  @carts.count(cart => {
+    cart.is_stopped_by(@tracker.report.warning, @hay) and not cart.is_stopped_by(needed, @hay)
+  })
 }

@@ -12,5 +12,31 @@ test "the mowers raise stacks in the fields, and the giant flattens some" {
   var game = Game.new(1)
   game.run(55s)
   expect game.hay.raised > 6 and game.hay.flattened > 0
-  expect game.hay.stacks.all(stack => game.farms.any(farm => farm.field().has(stack)))
+  expect game.hay.stacks.all(stack => game.farms().any(farm => farm.field().has(stack)))
+}
+
+fn with_glasses_on(sills: [Sill]) -> Game {
+  var game = Game.new(1)
+  for sill in sills { _ = game.glasses.fill(sill) }
+  game
+}
+
+test "with no glasses the carts stay where they are, and no hay comes in" {
+  game_start = with_glasses_on([])
+  var game = copy game_start
+  game.run(20s)
+  expect game.carts.map(cart => cart.cell) == game_start.carts.map(cart => cart.cell)
+  expect game.hay.in_barn == 0 and game.false_alarms > 10
+}
+
+test "glasses far apart raise fewer false alarms than two close together, and bring in more hay" {
+  var wide = with_glasses_on([:elm, :gorse, :juniper]), close = with_glasses_on([:bakery, :chapel])
+  wide.run(40s)
+  close.run(40s)
+  expect wide.false_alarms < close.false_alarms and wide.hay.in_barn > close.hay.in_barn
+}
+
+test "stopping a cart isn't a false alarm if the giant really is beside it" {
+  game = with_glasses_on([])
+  expect game.count_false_alarms(game.carts[0].cell) == 1
 }

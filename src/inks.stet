@@ -16,6 +16,8 @@ pub table Ink | color: u8 | is_bold: Bool {
   low_water   | 229       | true
   ripple      | 231       | true
   patch       | 172       | false
+  margin      | 94        | false
+  cart        | 156       | true
   notice      | 215       | true
   alarm       | 203       | true
 }
@@ -23,7 +25,8 @@ pub table Ink | color: u8 | is_bold: Bool {
 pub table Paper | color: u8 {
   page          | 233
   fog           | 235
-  patch         | 94
+  margin        | 52
+  patch         | 130
 }
 
 pub fn Ink.on(self, paper: Paper) -> Style {

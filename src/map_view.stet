@@ -1,9 +1,11 @@
 // Draws the valley. A cell is two columns wide, which makes it about square.
 import extra/tui { Frame }
+import ./carts
 import ./game { Game }
 import ./glasses
 import ./inks { Ink, Paper }
-import ./valley { Cell, Sill }
+import ./valley { Sill }
+import ./warning { Risk }
 
 pub const columns = 2 * valley.width
 
@@ -22,6 +24,7 @@ pub const stack_tile = Tile { text: "▲ ", ink: :hay }
 const stubble_tile = Tile { text: ",,", ink: :stubble }
 const ruin_tile = Tile { text: "__", ink: :hay }
 pub const patch_tile = Tile { text: "▒▒", ink: :patch }
+pub const margin_tile = Tile { text: "░░", ink: :margin }
 
 pub fn water_ink(game: Game, sill: Sill) -> Ink {
   if game.tracker.is_trembling(sill) { return :ripple }
@@ -46,6 +49,14 @@ fn sill_tile(game: Game, sill: Sill) -> Tile {
   Tile { text: "{mark}{sill.key}", ink: water_ink(game, sill) }
 }
 
+table cart_tile(activity: carts.Activity, is_loaded: Bool) -> Tile {
+  :working    | false => Tile { text: "o=", ink: :cart }
+  :working    | true  => Tile { text: "o▲", ink: :cart }
+  :waiting    | _     => Tile { text: "o?", ink: :notice }
+  :fleeing    | _     => Tile { text: "o!", ink: :strong }
+  :frightened | _     => Tile { text: "*!", ink: :alarm }
+}
+
 // What stands on each cell, in the order of `all_cells`.
 fn scenery(game: Game) -> List<Tile?> {
   var tiles: List<Tile?> = valley.all_cells.map(_ => none)
@@ -55,9 +66,13 @@ fn scenery(game: Game) -> List<Tile?> {
     if game.is_built(sill) { tiles[sill.cell.index()] = sill_tile(game, sill) }
   }
 
-  for plot in game.farms.flat_map(farm => farm.field()) { tiles[plot.index()] = stubble_tile }
+  for plot in game.farms().flat_map(farm => farm.field()) { tiles[plot.index()] = stubble_tile }
   for plot in game.hay.ruins { tiles[plot.index()] = ruin_tile }
   for plot in game.hay.stacks { tiles[plot.index()] = stack_tile }
+  for cart in game.carts {
+    tiles[cart.cell.index()] = cart_tile(cart.activity, game.hay.loaded.has(cart.farm))
+  }
+
   tiles
 }
 
@@ -65,16 +80,17 @@ fn scenery(game: Game) -> List<Tile?> {
 // terminal without colors shows.
 data Shading { paper: Paper, pattern: Tile? = none }
 
-fn shading(game: Game, cell: Cell) -> Shading {
-  if game.tracker.report.patch.has(cell) { return Shading { paper: :patch, pattern: patch_tile } }
-  Shading { paper: :fog }
+table shading(risk: Risk) -> Shading {
+  :patch  => Shading { paper: :patch, pattern: patch_tile }
+  :margin => Shading { paper: :margin, pattern: margin_tile }
+  :clear  => Shading { paper: :fog }
 }
 
 pub fn draw(game: Game) -> Frame {
   var frame = Frame.new((columns, valley.height))
   for index, standing in scenery(game) {
     cell = valley.all_cells[index]
-    shade = shading(game, cell)
+    shade = shading(game.tracker.report.warning.risk(cell))
     tile = standing else shade.pattern else ground_tile(cell.ground())
     frame.put(2 * cell.x, cell.y, tile.text, tile.ink.on(shade.paper))
   }

@@ -50,7 +50,7 @@ fn draw_notes(edit frame: Frame, top: Int, report: Report) {
     write(edit frame, 0, top + 1 + at, line, :plain)
   }
 
-  size = report.patch.size()
+  size = report.warning.patch.size()
   verdict = if size == valley.cell_count {
     "Could be anywhere!"
   } else {

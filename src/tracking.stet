@@ -6,6 +6,7 @@ import ./giant { Giant }
 import ./glasses { Glasses }
 import ./tremors { Millis, Tremor, explains, travel_time }
 import ./valley { Cell, Sill }
+import ./warning { scare_reach }
 
 pub const tick_millis = 50
 
@@ -16,7 +17,8 @@ const longest_pause = 2000
 // A footstep whose shaking hasn't reached every glass yet.
 data Shaking { started: Millis, recorded: List<Tremor> }
 
-pub type Event = quiet | landed(Cell) | reported
+// The cell is where the foot really was, which only the giant's own effects and the score may use.
+pub type Event = quiet | landed(Cell) | reported(Cell)
 
 pub type Tracker {
   giant: Giant,
@@ -28,7 +30,7 @@ pub type Tracker {
 }
   claim if @shaking is some(shaking) { explains(@giant.cell, shaking.started, shaking.recorded) }
   // Once a footstep has been timed, the giant is in the patch.
-  claim if @shaking is none { @report.patch.has(@giant.cell) }
+  claim if @shaking is none { @report.warning.patch.has(@giant.cell) }
 
 pub fn Tracker.new(start: Cell, take rng: Rng) -> Tracker {
   prove explains(start, 0, [])
@@ -43,13 +45,20 @@ pub fn Tracker.new(start: Cell, take rng: Rng) -> Tracker {
 }
 
 pub fn Tracker.tick(edit self, glasses: Glasses, haunts: [Cell]) -> Event {
+  // Wherever a foot lands, the clerk has already warned of every cell where it would be a surprise.
+  claim if result is :landed(foot) {
+    every cell: Cell {
+      if foot.steps_to(cell) <= scare_reach { (old self).report.warning.zone.has(cell) }
+    }
+  }
+
   @now += tick_millis
   if edit @shaking is some(shaking) {
     is_spreading = shaking.spread(@giant.cell, @now, glasses, edit @rng)
     if is_spreading { return :quiet }
     @report = Report.new(shaking.recorded)
     @shaking = none
-    return :reported
+    return :reported(@giant.cell)
   }
 
   if @now < @next_step_at { return :quiet }

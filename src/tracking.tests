@@ -8,8 +8,9 @@ fn glasses_on(sills: [Sill]) -> Glasses {
 
 // Runs until the clerk's next report, and returns where the foot landed.
 fn Tracker.follow_step(edit self, glasses: Glasses) -> Cell {
-  while @tick(glasses, []) is not :reported {}
-  @giant.cell
+  loop {
+    if @tick(glasses, []) is :reported(foot) { return foot }
+  }
 }
 
 test "each wet glass trembles once, and the step is in the patch" (
@@ -20,7 +21,7 @@ test "each wet glass trembles once, and the step is in the patch" (
   var tracker = Tracker.new(start, random.new(seed))
   for _ in 0..3 {
     step = tracker.follow_step(glasses_on(sills))
-    expect tracker.report.patch.has(step)
+    expect tracker.report.warning.patch.has(step)
     expect tracker.report.tremors.size == Set.of(sills).size
     expect sills.all(sill => tracker.report.tremors.any(tremor => tremor.place == sill.cell))
   }
@@ -48,9 +49,9 @@ test "a dry glass says nothing, and a low one owns up to a larger error" {
 test "the patch grows back to the whole valley when the glasses are gone" {
   var tracker = Tracker.new(Cell { x: 14, y: 8 }, random.new(1))
   _ = tracker.follow_step(glasses_on([:elm, :gorse, :juniper]))
-  expect tracker.report.patch.size() < 10
+  expect tracker.report.warning.patch.size() < 10
   _ = tracker.follow_step(glasses_on([]))
-  expect tracker.report.patch.size() == 532
+  expect tracker.report.warning.patch.size() == 532
 }
 
 test "a glass that's set down after the shaking has passed misses that step" {

@@ -43,6 +43,8 @@ fn handle_keys(edit game: Game) {
 fn draw(game: Game) -> Frame {
   var frame = inks.blank_page(columns, rows)
   write(edit frame, 0, 0, "Footsteps in the Water Glass", :strong)
+  write(edit frame, 32, 0, "Hay in the barn {game.hay.in_barn}", :hay)
+  write(edit frame, map_view.columns + 1, 0, "False alarms {game.false_alarms}", :notice)
   frame.put_frame(0, 1, map_view.draw(game))
   frame.put_frame(map_view.columns + 1, 1, panel_view.draw(game))
   write(edit frame, 0, rows - 1, "a-l set or refill  A-L fetch  q quit", :faint)

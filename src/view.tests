@@ -42,7 +42,9 @@ test "the map shows the barn, the well and the sills" {
 
 test "only the farms that have been cleared are on the map" {
   var player = Player.new()
-  expect player.look().text().count("⌂") == 6 and player.look().text().count("▲") == 6
+  expect player.look().text().count("⌂") == 6 and player.look().text().count("o?") == 2
+  hidden = player.game.carts.count(cart => player.game.hay.stacks.has(cart.cell))
+  expect player.look().text().count("▲ ") == 6 - hidden
 }
 
 test "a letter sets a glass on its sill, and a capital fetches it" {
@@ -58,7 +60,7 @@ test "the highlighted cells are the clerk's patch" {
   expect player.sees("Could be anywhere!")
   player.press("abc")
   player.wait(3s)
-  patch = player.game.tracker.report.patch
+  patch = player.game.tracker.report.warning.patch
   expect player.sees("Patch of {patch.size()} cell") and player.sees("+0 ±30 ms")
   for index, color in player.backgrounds() {
     expect (color == :numbered(inks.Paper.patch.color)) == patch.has(valley.all_cells[index])
