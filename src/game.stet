@@ -1,6 +1,7 @@
 // One game, and what happens on each tick of its clock.
 import random { Rng }
 import ./area { Area }
+import ./carrier { Carrier, Errand, Refusal }
 import ./carts { Cart }
 import ./farms { Farm }
 import ./glasses { Glasses }
@@ -14,6 +15,7 @@ const first_farms = 2
 const first_stacks = 3
 const ticks_per_stack = 120
 const ticks_per_cart_turn = 4
+const ticks_per_carrier_turn = 3
 
 pub type Game {
   rng: Rng,
@@ -26,7 +28,8 @@ pub type Game {
   pub readonly tracker: Tracker,
   pub readonly surprises: Size = 0,
   pub readonly false_alarms: Size = 0,
-  pub glasses: Glasses = Glasses.new(first_glasses),
+  pub readonly carrier: Carrier = Carrier.new(),
+  pub readonly glasses: Glasses = Glasses.new(first_glasses),
 }
 
 // The same seed and the same keys at the same ticks give the same game.
@@ -50,6 +53,13 @@ pub fn Game.farms(self) -> List<Farm> { @carts.map(cart => cart.farm) }
 // Whether there's a house at this sill yet.
 pub fn Game.is_built(self, sill: Sill) -> Bool { @wild_farms.all(farm => farm.sill != sill) }
 
+pub fn Game.order(edit self, errand: Errand) {
+  if not @is_built(errand.sill()) { fail Refusal.not_built }
+  @carrier.order(errand, @glasses)
+}
+
+pub fn Game.drop_last_errand(edit self) { @carrier.drop_last_errand() }
+
 fn Game.raise_stack(edit self, farm: Farm) {
   bare = farm.field().filter(plot => not @hay.stacks.has(plot))
   if @rng.choice(bare) is some(plot) { @hay.raise(plot) }
@@ -62,6 +72,7 @@ pub fn Game.tick(edit self) {
     for farm in @farms() { @raise_stack(farm) }
   }
 
+  if @ticks % ticks_per_carrier_turn == 0 { @carrier.take_turn(edit @glasses) }
   @follow_giant()
   if @ticks % ticks_per_cart_turn == 0 {
     for edit cart in @carts { cart.take_turn(@tracker.report.warning, edit @hay) }

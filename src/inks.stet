@@ -18,6 +18,7 @@ pub table Ink | color: u8 | is_bold: Bool {
   patch       | 172       | false
   margin      | 94        | false
   cart        | 156       | true
+  carrier     | 213       | true
   notice      | 215       | true
   alarm       | 203       | true
 }

@@ -23,6 +23,7 @@ pub const well_tile = Tile { text: "()", ink: :water }
 pub const stack_tile = Tile { text: "▲ ", ink: :hay }
 const stubble_tile = Tile { text: ",,", ink: :stubble }
 const ruin_tile = Tile { text: "__", ink: :hay }
+pub const carrier_tile = Tile { text: "@ ", ink: :carrier }
 pub const patch_tile = Tile { text: "▒▒", ink: :patch }
 pub const margin_tile = Tile { text: "░░", ink: :margin }
 
@@ -73,6 +74,7 @@ fn scenery(game: Game) -> List<Tile?> {
     tiles[cart.cell.index()] = cart_tile(cart.activity, game.hay.loaded.has(cart.farm))
   }
 
+  tiles[game.carrier.cell.index()] = carrier_tile
   tiles
 }
 

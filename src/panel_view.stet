@@ -1,5 +1,7 @@
-// Draws the panel beside the map: the glasses, and the clerk's notes on the last footstep.
+// Draws the panel beside the map: the glasses, the clerk's notes and the player's errands.
 import extra/tui { Frame }
+import ./app
+import ./carrier { Carrier }
 import ./clerk { Report }
 import ./game { Game }
 import ./glasses
@@ -14,6 +16,7 @@ pub fn draw(game: Game) -> Frame {
   var frame = inks.blank_page(columns, valley.height)
   draw_glasses(edit frame, 0, game)
   draw_notes(edit frame, 7, game.tracker.report)
+  draw_errands(edit frame, 15, game.carrier)
   frame
 }
 
@@ -58,4 +61,23 @@ fn draw_notes(edit frame: Frame, top: Int, report: Report) {
   }
 
   write(edit frame, 0, top + 1 + max(in_order.size, 1), verdict, :notice)
+}
+
+fn draw_errands(edit frame: Frame, top: Int, player: Carrier) {
+  write(edit frame, 0, top, "YOUR ERRANDS", :strong)
+  jug = "●".repeat(player.jug) + "○".repeat(carrier.jug_size - player.jug)
+  write(edit frame, 16, top, "jug {jug}", :water)
+
+  errand = player.errands.first() else return write(edit frame, 0, top + 1, "None.", :faint)
+  task = match errand {
+    :fill(_) if player.jug == 0 => "Well, then"
+    :fill(_) => "Fill"
+    :fetch(_) => "Fetch"
+  }
+
+  write(edit frame, 0, top + 1, "{task} {errand.sill().key} {errand.sill().title}", :carrier)
+  if player.errands.size > 1 {
+    keys = player.errands[1..].map(later => "{app.key_for(later)}").join(" ")
+    write(edit frame, 0, top + 2, tui.truncate("then {keys}", columns), :plain)
+  }
 }

@@ -1,15 +1,16 @@
 // A Session runs the view with no terminal.
+import ./valley
 
-type Player { game: Game, session: ui.Session }
+type Player { state: App, session: ui.Session }
 
 fn Player.new(size: (Int, Int) = (80, 24)) -> Player {
-  var player = Player { game: Game.new(1), session: ui.Session.new(size) }
+  var player = Player { state: App.new(1), session: ui.Session.new(size) }
   _ = player.look()
   player
 }
 
 fn Player.look(edit self) -> Frame {
-  @session.render((edit provider) => with ui.View = edit provider { show(edit @game) })
+  @session.render((edit provider) => with ui.View = edit provider { show(edit @state) })
 }
 
 fn Player.sees(edit self, text: Str) -> Bool { @look().text().contains(text) }
@@ -43,24 +44,46 @@ test "the map shows the barn, the well and the sills" {
 test "only the farms that have been cleared are on the map" {
   var player = Player.new()
   expect player.look().text().count("⌂") == 6 and player.look().text().count("o?") == 2
-  hidden = player.game.carts.count(cart => player.game.hay.stacks.has(cart.cell))
+  hidden = player.state.game.carts.count(cart => player.state.game.hay.stacks.has(cart.cell))
   expect player.look().text().count("▲ ") == 6 - hidden
 }
 
 test "a letter sets a glass on its sill, and a capital fetches it" {
   var player = Player.new()
   player.press("a")
+  expect player.sees("Fill a Bakery") and player.sees("3 in hand")
+  player.wait(2s)
   expect player.sees("a Bakery") and player.sees("2 in hand") and not player.sees("⌂a")
   player.press("A")
+  player.wait(2s)
   expect player.sees("3 in hand") and player.sees("⌂a")
+}
+
+test "errands are listed, and Backspace drops the last" {
+  var player = Player.new()
+  player.press("abAc")
+  expect player.sees("then b A c")
+  player.press("\x7f\x7f")
+  expect player.state.game.carrier.errands == [:fill(:bakery), :fill(:chapel)]
+}
+
+test "an errand that can't be done says why, until the next key" {
+  var player = Player.new()
+  player.press("abcd")
+  expect player.sees("No glass to spare")
+  player.press("D")
+  expect player.sees("no glass to fetch from d") and not player.sees("No glass to spare")
+  wild = valley.Sill.all.filter(sill => not player.state.game.is_built(sill))
+  player.press("A{wild[0].key}")
+  expect player.sees("Nobody lives at {wild[0].key} yet.")
 }
 
 test "the highlighted cells are the clerk's patch" {
   var player = Player.new()
   expect player.sees("Could be anywhere!")
   player.press("abc")
-  player.wait(3s)
-  patch = player.game.tracker.report.warning.patch
+  player.wait(7s)
+  patch = player.state.game.tracker.report.warning.patch
   expect player.sees("Patch of {patch.size()} cell") and player.sees("+0 ±30 ms")
   for index, color in player.backgrounds() {
     expect (color == :numbered(inks.Paper.patch.color)) == patch.has(valley.all_cells[index])
@@ -70,7 +93,7 @@ test "the highlighted cells are the clerk's patch" {
 test "a small window is told what it needs, and the clock waits" {
   var player = Player.new(each((40, 24), (79, 24), (80, 23)))
   player.wait(1s)
-  expect player.sees("needs 80 by 24") and player.game.tracker.now == 0
+  expect player.sees("needs 80 by 24") and player.state.game.tracker.now == 0
 }
 
 test "a screen of any size can be drawn" (width: u8, height: u8) {

@@ -1,0 +1,52 @@
+// What each key does, and the state that belongs to the screen and not to the valley.
+import extra/tui { Key }
+import ./carrier { Errand, Refusal }
+import ./game { Game }
+import ./valley { Sill }
+
+pub type App {
+  pub readonly game: Game,
+  // Why the last key did nothing.
+  pub readonly refusal: Text? = none,
+  pub readonly has_quit: Bool = false,
+}
+
+pub fn App.new(seed: Int) -> App { App { game: Game.new(seed) } }
+
+pub fn App.tick(edit self) { @game.tick() }
+
+pub fn App.press(edit self, key: Key) {
+  @refusal = none
+  match key {
+    :char('q') => @has_quit = true
+    :backspace => @game.drop_last_errand()
+    :char(letter) => if errand_for(letter) is some(errand) { @order(errand) }
+    else => {}
+  }
+}
+
+fn errand_for(letter: Char) -> Errand? {
+  sill = try Sill.all.first_where(sill => sill.key == letter.lower_ascii())
+  if letter == sill.key { :fill(sill) } else { :fetch(sill) }
+}
+
+// The key that orders this errand.
+pub fn key_for(errand: Errand) -> Char {
+  match errand {
+    :fill(sill) => sill.key
+    :fetch(sill) => sill.key.upper_ascii()
+  }
+}
+
+fn App.order(edit self, errand: Errand) {
+  @game.order(errand) catch refusal { @refusal = explain(refusal, errand.sill()) }
+}
+
+fn explain(refusal: Refusal, sill: Sill) -> Text {
+  match refusal {
+    :not_built => "Nobody lives at {sill.key} yet."
+    :already_planned => "That errand is already on your list."
+    :none_in_hand => "No glass to spare. Fetch one first, with Shift and its sill's letter."
+    :nothing_to_fetch => "There will be no glass to fetch from {sill.key}."
+  }
+}
