@@ -4,8 +4,12 @@ import ./carrier { Errand, Refusal }
 import ./game { Game }
 import ./valley { Sill }
 
+// The clock runs only while `:working`. Errands can be planned in the morning or during a pause.
+pub type Stage = morning | working | paused | evening
+
 pub type App {
   pub readonly game: Game,
+  pub readonly stage: Stage = :morning,
   // Why the last key did nothing.
   pub readonly refusal: Text? = none,
   pub readonly has_quit: Bool = false,
@@ -13,16 +17,32 @@ pub type App {
 
 pub fn App.new(seed: Int) -> App { App { game: Game.new(seed) } }
 
-pub fn App.tick(edit self) { @game.tick() }
+pub fn App.is_running(self) -> Bool { @stage is :working }
+
+pub fn App.tick(edit self) {
+  if not @is_running() { return }
+  @game.tick()
+  if @game.is_evening() { @stage = :evening }
+}
 
 pub fn App.press(edit self, key: Key) {
   @refusal = none
   match key {
     :char('q') => @has_quit = true
+    // Evening can fall between two keys, so only Enter dismisses it.
+    :enter if @stage is :evening => @leave_evening()
+    _ if @stage is :evening => {}
+    :char(' ') => @stage = if @stage is :working { :paused } else { :working }
     :backspace => @game.drop_last_errand()
     :char(letter) => if errand_for(letter) is some(errand) { @order(errand) }
     else => {}
   }
+}
+
+fn App.leave_evening(edit self) {
+  if @game.is_over() { return }
+  @game.sleep()
+  @stage = :morning
 }
 
 fn errand_for(letter: Char) -> Errand? {

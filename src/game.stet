@@ -9,27 +9,40 @@ import ./hay { Hay }
 import ./tracking { Tracker }
 import ./valley { Cell, Sill }
 import ./warning { Warning }
+import ./week { Day, Tally }
 
-const first_glasses = 3
-const first_farms = 2
 const first_stacks = 3
 const ticks_per_stack = 120
 const ticks_per_cart_turn = 4
 const ticks_per_carrier_turn = 3
 
+// The water that a glass loses in a tick.
+const drying_in_shade = 1
+const drying_in_sun = 2
+
+// What starts afresh each morning.
+pub data Today {
+  day: Day,
+  ticks: Size = 0,
+  sunny_sills: List<Sill> = [],
+  // The giant's footprints, which the player sees only when the day is over.
+  trail: List<Cell> = [],
+  tally_at_dawn: Tally = Tally {},
+}
+
 pub type Game {
   rng: Rng,
-  ticks: Size = 0,
   // The farms that are yet to be cleared, in the order that they will be.
   wild_farms: List<Farm>,
-  // One for each farm that has been cleared.
+  pub readonly today: Today = Today { day: :monday },
+  // One for each farm that has been cleared, oldest first.
   pub readonly carts: List<Cart> = [],
   pub readonly hay: Hay = Hay.new(),
-  pub readonly tracker: Tracker,
-  pub readonly surprises: Size = 0,
-  pub readonly false_alarms: Size = 0,
   pub readonly carrier: Carrier = Carrier.new(),
-  pub readonly glasses: Glasses = Glasses.new(first_glasses),
+  pub readonly glasses: Glasses = Glasses.new(0),
+  pub readonly tracker: Tracker,
+  surprises: Size = 0,
+  false_alarms: Size = 0,
 }
 
 // The same seed and the same keys at the same ticks give the same game.
@@ -38,8 +51,38 @@ pub fn Game.new(seed: Int) -> Game {
   start = Cell { x: rng.below(valley.width), y: rng.below(2) * (valley.height - 1) }
   wild_farms = rng.sample(Farm.all, Farm.all.size)
   var game = Game { rng, wild_farms, tracker: Tracker.new(start, random.stream(seed, 1)) }
-  for _ in 0..first_farms { game.clear_farm() }
+  game.begin_day(:monday)
   game
+}
+
+fn Game.begin_day(edit self, day: Day) {
+  for _ in 0..day.new_farms { @clear_farm() }
+  @glasses.receive(day.new_glasses)
+  built = Sill.all.filter(sill => @is_built(sill))
+  sunny_sills = @rng.sample(built, built.size / 3)
+  @today = Today { day, sunny_sills, tally_at_dawn: @tally() }
+}
+
+pub fn Game.is_evening(self) -> Bool { @today.ticks >= week.ticks_per_day }
+
+pub fn Game.is_over(self) -> Bool { @is_evening() and @today.day.next() is none }
+
+// Nothing moves or dries overnight.
+pub fn Game.sleep(edit self) {
+  require @is_evening()
+
+  @begin_day(@today.day.next() else panic("there's no morning after the last day"))
+}
+
+// The counts for the whole week so far.
+pub fn Game.tally(self) -> Tally {
+  Tally {
+    delivered: @hay.in_barn,
+    flattened: @hay.flattened,
+    spilled: @hay.spilled,
+    surprises: @surprises,
+    false_alarms: @false_alarms,
+  }
 }
 
 fn Game.clear_farm(edit self) {
@@ -60,21 +103,28 @@ pub fn Game.order(edit self, errand: Errand) {
 
 pub fn Game.drop_last_errand(edit self) { @carrier.drop_last_errand() }
 
+pub fn Game.is_sunny(self, sill: Sill) -> Bool { @today.sunny_sills.has(sill) }
+
 fn Game.raise_stack(edit self, farm: Farm) {
   bare = farm.field().filter(plot => not @hay.stacks.has(plot))
   if @rng.choice(bare) is some(plot) { @hay.raise(plot) }
 }
 
 pub fn Game.tick(edit self) {
-  @ticks += 1
-  for sill in Sill.all { @glasses.evaporate(sill, 1) }
-  if @ticks % ticks_per_stack == 0 {
+  require not @is_evening()
+
+  @today.ticks += 1
+  for sill in Sill.all {
+    @glasses.evaporate(sill, if @is_sunny(sill) { drying_in_sun } else { drying_in_shade })
+  }
+
+  if @today.ticks % ticks_per_stack == 0 {
     for farm in @farms() { @raise_stack(farm) }
   }
 
-  if @ticks % ticks_per_carrier_turn == 0 { @carrier.take_turn(edit @glasses) }
+  if @today.ticks % ticks_per_carrier_turn == 0 { @carrier.take_turn(edit @glasses) }
   @follow_giant()
-  if @ticks % ticks_per_cart_turn == 0 {
+  if @today.ticks % ticks_per_cart_turn == 0 {
     for edit cart in @carts { cart.take_turn(@tracker.report.warning, edit @hay) }
   }
 }
@@ -90,6 +140,7 @@ fn Game.follow_giant(edit self) {
     :quiet => {}
     :reported(foot) => @false_alarms += @count_false_alarms(foot)
     :landed(foot) => {
+      @today.trail.push(foot)
       @hay.flatten(foot)
       for edit cart in @carts {
         if cart.feel_footstep(foot, edit @hay) { @surprises += 1 }

@@ -40,3 +40,27 @@ test "stopping a cart isn't a false alarm if the giant really is beside it" {
   game = with_glasses_on([])
   expect game.count_false_alarms(game.carts[0].cell) == 1
 }
+
+test "a glass lasts a minute in the shade, and half that in the sun" {
+  var game = Game.new(1)
+  sunny = game.today.sunny_sills[0]
+  shady = Sill.all.filter(sill => not game.is_sunny(sill))[0]
+  for sill in [sunny, shady] { _ = game.glasses.fill(sill) }
+  game.run(30s)
+  expect game.glasses.water_at(sunny) == 0 and game.glasses.water_at(shady) == glasses.full / 2
+}
+
+test "each morning brings a farm, and some bring a glass, until Sunday evening" {
+  var game = Game.new(1), mornings = List<(Int, Int)>()
+  loop {
+    mornings.push((game.carts.size, game.glasses.owned))
+    expect game.today.trail.is_empty() and game.tally().since(game.today.tally_at_dawn) == Tally {}
+    game.today.ticks = week.ticks_per_day - 40
+    game.run(2s)
+    expect game.is_evening()
+    if game.is_over() { break }
+    game.sleep()
+  }
+
+  expect mornings == [(2, 3), (3, 3), (4, 4), (5, 4), (6, 4), (7, 5), (8, 5)]
+}

@@ -19,6 +19,11 @@ pub fn Glasses.new(owned: Size) -> Glasses {
   Glasses { water: Sill.all.map(_ => none), in_hand: owned, owned }
 }
 
+pub fn Glasses.receive(edit self, count: Size) {
+  @in_hand += count
+  @owned += count
+}
+
 pub fn Glasses.water_at(self, sill: Sill) -> Water? { @water[Int(sill)] }
 
 // The timing error of the glass on this sill, or none if nothing there can tremble.

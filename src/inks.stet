@@ -26,6 +26,7 @@ pub table Ink | color: u8 | is_bold: Bool {
 pub table Paper | color: u8 {
   page          | 233
   fog           | 235
+  trail         | 60
   margin        | 52
   patch         | 130
 }

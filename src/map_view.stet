@@ -4,7 +4,7 @@ import ./carts
 import ./game { Game }
 import ./glasses
 import ./inks { Ink, Paper }
-import ./valley { Sill }
+import ./valley { Cell, Sill }
 import ./warning { Risk }
 
 pub const columns = 2 * valley.width
@@ -24,6 +24,8 @@ pub const stack_tile = Tile { text: "▲ ", ink: :hay }
 const stubble_tile = Tile { text: ",,", ink: :stubble }
 const ruin_tile = Tile { text: "__", ink: :hay }
 pub const carrier_tile = Tile { text: "@ ", ink: :carrier }
+pub const footprint_tile = Tile { text: "●:", ink: :plain }
+pub const giant_tile = Tile { text: "Zz", ink: :strong }
 pub const patch_tile = Tile { text: "▒▒", ink: :patch }
 pub const margin_tile = Tile { text: "░░", ink: :margin }
 
@@ -38,7 +40,9 @@ pub fn water_ink(game: Game, sill: Sill) -> Ink {
 const water_levels = ["▁", "▂", "▃", "▄", "▅", "▆", "▇"]
 
 fn sill_tile(game: Game, sill: Sill) -> Tile {
-  water = game.glasses.water_at(sill) else return Tile { text: "⌂{sill.key}", ink: :strong }
+  water = game.glasses.water_at(sill)
+    else return Tile { text: "⌂{sill.key}", ink: if game.is_sunny(sill) { :hay } else { :strong } }
+
   mark = if game.tracker.is_trembling(sill) {
     "≈"
   } else if water == 0 {
@@ -88,11 +92,23 @@ table shading(risk: Risk) -> Shading {
   :clear  => Shading { paper: :fog }
 }
 
-pub fn draw(game: Game) -> Frame {
+// When the fog lifts in the evening, the giant's footprints take the place of the patch.
+pub fn draw_trail(game: Game) -> Frame {
+  var tiles = scenery(game)
+  for foot in game.today.trail { tiles[foot.index()] = footprint_tile }
+  if game.today.trail.last() is some(foot) { tiles[foot.index()] = giant_tile }
+  paint(tiles, cell => Shading { paper: if game.today.trail.has(cell) { :trail } else { :fog } })
+}
+
+pub fn draw_patch(game: Game) -> Frame {
+  paint(scenery(game), cell => shading(game.tracker.report.warning.risk(cell)))
+}
+
+fn paint(tiles: [Tile?], shade_of: fn(Cell) -> Shading) -> Frame {
   var frame = Frame.new((columns, valley.height))
-  for index, standing in scenery(game) {
+  for index, standing in tiles {
     cell = valley.all_cells[index]
-    shade = shading(game.tracker.report.warning.risk(cell))
+    shade = shade_of(cell)
     tile = standing else shade.pattern else ground_tile(cell.ground())
     frame.put(2 * cell.x, cell.y, tile.text, tile.ink.on(shade.paper))
   }

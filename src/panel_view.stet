@@ -8,6 +8,7 @@ import ./glasses
 import ./inks { write }
 import ./map_view
 import ./valley { Sill }
+import ./week { Tally }
 
 const columns = 23
 const gauge_columns = 10
@@ -20,6 +21,29 @@ pub fn draw(game: Game) -> Frame {
   frame
 }
 
+pub fn draw_evening(game: Game) -> Frame {
+  var frame = inks.blank_page(columns, valley.height)
+  draw_tally(edit frame, 0, "TODAY", game.tally().since(game.today.tally_at_dawn))
+  draw_tally(edit frame, 7, "THIS WEEK", game.tally())
+  frame
+}
+
+fn draw_tally(edit frame: Frame, top: Int, title: Str, tally: Tally) {
+  write(edit frame, 0, top, title, :strong)
+  lines = [
+    ("Loads brought in", tally.delivered),
+    ("Stacks flattened", tally.flattened),
+    ("Loads spilled", tally.spilled),
+    ("Carts surprised", tally.surprises),
+    ("False alarms", tally.false_alarms),
+  ]
+
+  for at, (label, count) in lines {
+    line = label.pad_end(columns - 5) + "{count}".pad_start(5)
+    write(edit frame, 0, top + 1 + at, line, if at == 0 { :hay } else { :plain })
+  }
+}
+
 fn draw_glasses(edit frame: Frame, top: Int, game: Game) {
   write(edit frame, 0, top, "GLASSES", :strong)
   write(edit frame, 14, top, "{game.glasses.in_hand} in hand", :faint)
@@ -28,6 +52,7 @@ fn draw_glasses(edit frame: Frame, top: Int, game: Game) {
     water = game.glasses.water_at(sill) else continue
     ink = map_view.water_ink(game, sill)
     write(edit frame, 0, row, "{sill.key} {sill.title}", ink)
+    if game.is_sunny(sill) { write(edit frame, 11, row, "☼", :hay) }
     level = if water == 0 { "dry" } else { gauge(water, glasses.full, gauge_columns) }
     write(edit frame, columns - gauge_columns, row, level, ink)
     row += 1

@@ -2,13 +2,18 @@
 import extra/term_ui as ui
 import extra/tui { Frame }
 import ./app { App }
+import ./game { Game }
 import ./inks { write }
 import ./map_view
+import ./news
 import ./panel_view
 import ./tracking
+import ./week
 
 const columns = 80
 const rows = 24
+const panel_column = map_view.columns + 1
+const news_row = rows - 3
 const tick = Duration.from_ms(tracking.tick_millis)
 
 // This runs again after every key or timer, so the state changes only inside a handler.
@@ -28,7 +33,7 @@ pub fn show(edit state: App) {
       )
     }
 
-    if ui.every("tick", tick) { state.tick() }
+    if state.is_running() and ui.every("tick", tick) { state.tick() }
     ui.canvas((edit frame) => {
       frame.put_frame(0, 0, inks.blank_page(frame.columns, frame.rows))
       frame.put_frame((window_columns - columns) / 2, (window_rows - rows) / 2, draw(state))
@@ -39,12 +44,31 @@ pub fn show(edit state: App) {
 fn draw(state: App) -> Frame {
   game = state.game
   var frame = inks.blank_page(columns, rows)
-  write(edit frame, 0, 0, "Footsteps in the Water Glass", :strong)
-  write(edit frame, 32, 0, "Hay in the barn {game.hay.in_barn}", :hay)
-  write(edit frame, map_view.columns + 1, 0, "False alarms {game.false_alarms}", :notice)
-  frame.put_frame(0, 1, map_view.draw(game))
-  frame.put_frame(map_view.columns + 1, 1, panel_view.draw(game))
-  if state.refusal is some(reason) { write(edit frame, 0, rows - 3, reason, :alarm) }
-  write(edit frame, 0, rows - 1, "a-l set or refill  A-L fetch  Backspace undo  q quit", :faint)
+  draw_header(edit frame, game)
+  (map, panel) = if state.stage is :evening {
+    (map_view.draw_trail(game), panel_view.draw_evening(game))
+  } else {
+    (map_view.draw_patch(game), panel_view.draw(game))
+  }
+
+  frame.put_frame(0, 1, map)
+  frame.put_frame(panel_column, 1, panel)
+  for at, line in news.lines(state) { write(edit frame, 0, news_row + at, line.text, line.ink) }
+  write(edit frame, 0, rows - 1, key_help(state), :faint)
   frame
+}
+
+fn draw_header(edit frame: Frame, game: Game) {
+  daylight = panel_view.gauge(week.ticks_per_day - game.today.ticks, week.ticks_per_day, 16)
+  write(edit frame, 0, 0, game.today.day.title, :strong)
+  write(edit frame, 10, 0, daylight, :plain)
+  write(edit frame, 30, 0, "Hay in the barn {game.tally().delivered}", :hay)
+  write(edit frame, panel_column, 0, "False alarms {game.tally().false_alarms}", :notice)
+}
+
+fn key_help(state: App) -> Str {
+  match state.stage {
+    :evening => "Enter go on  q quit"
+    else => "a-l fill  A-L fetch  Backspace undo  Space pause/go  q quit"
+  }
 }

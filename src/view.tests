@@ -50,7 +50,7 @@ test "only the farms that have been cleared are on the map" {
 
 test "a letter sets a glass on its sill, and a capital fetches it" {
   var player = Player.new()
-  player.press("a")
+  player.press("a ")
   expect player.sees("Fill a Bakery") and player.sees("3 in hand")
   player.wait(2s)
   expect player.sees("a Bakery") and player.sees("2 in hand") and not player.sees("⌂a")
@@ -81,7 +81,7 @@ test "an errand that can't be done says why, until the next key" {
 test "the highlighted cells are the clerk's patch" {
   var player = Player.new()
   expect player.sees("Could be anywhere!")
-  player.press("abc")
+  player.press("abc ")
   player.wait(7s)
   patch = player.state.game.tracker.report.warning.patch
   expect player.sees("Patch of {patch.size()} cell") and player.sees("+0 ±30 ms")
@@ -92,10 +92,41 @@ test "the highlighted cells are the clerk's patch" {
 
 test "a small window is told what it needs, and the clock waits" {
   var player = Player.new(each((40, 24), (79, 24), (80, 23)))
+  player.press(" ")
   player.wait(1s)
   expect player.sees("needs 80 by 24") and player.state.game.tracker.now == 0
 }
 
 test "a screen of any size can be drawn" (width: u8, height: u8) {
   _ = Player.new((Int(width), Int(height)))
+}
+
+test "the clock waits for Space, and Space stops it again" {
+  var player = Player.new()
+  player.wait(1s)
+  expect player.state.game.tracker.now == 0 and player.sees("Space starts the day")
+  player.press(" ")
+  player.wait(1s)
+  player.press(" ")
+  player.wait(1s)
+  expect player.state.game.tracker.now == 1000 and player.sees("Paused")
+}
+
+test "the player is told of a dry glass" {
+  var player = Player.new()
+  sunny = player.state.game.today.sunny_sills[0]
+  player.press("{sunny.key} ")
+  for _ in 0..700 { player.state.tick() }
+  expect player.sees("The glass at {sunny.key} is dry")
+}
+
+test "evening shows the footprints and the tally, and only Enter leads on to morning" {
+  var player = Player.new()
+  player.press("abc ")
+  while player.state.is_running() { player.state.tick() }
+  player.press("a ")
+  expect player.sees("Zz") and player.sees("●:") and player.sees("Loads brought in")
+  expect player.state.game.carrier.errands.is_empty()
+  player.press("\r")
+  expect player.sees("Tuesday") and player.sees("has been cleared") and not player.sees("Zz")
 }

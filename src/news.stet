@@ -1,0 +1,72 @@
+// The two lines below the map, which say what has happened and what the player could do about it.
+import ./app { App }
+import ./carts { Activity }
+import ./game { Game }
+import ./inks { Ink }
+import ./valley { Sill }
+
+pub data Line { text: Text, ink: Ink = :plain }
+
+pub fn lines(state: App) -> [Line; 2] {
+  game = state.game
+  (first, second) = match state.stage {
+    :morning => (morning_news(game), prompt("Plan your errands. Space starts the day."))
+    :working => (cart_news(game), glass_news(game))
+    :paused => (cart_news(game), prompt("Paused. You can still plan errands. Space goes on."))
+    :evening => (
+      Line { text: "The fog lifts. Here are the giant's footprints, and where he fell asleep." },
+      prompt("Press Enter to go to bed."),
+    )
+  }
+
+  [first, if state.refusal is some(text) { Line { text, ink: :alarm } } else { second }]
+}
+
+fn prompt(take text: Text) -> Line { Line { text, ink: :notice } }
+
+fn morning_news(game: Game) -> Line {
+  day = game.today.day
+  if day is :monday {
+    return Line { text: "Press the letters of three houses, to set a glass on each windowsill." }
+  }
+
+  newest = (game.carts.last() else panic("Monday has farms")).farm.sill
+  gift = if day.new_glasses > 0 { " The glassblower has sent a new glass!" } else { "" }
+  Line { text: "{newest.title} Farm ({newest.key}) has been cleared.{gift}" }
+}
+
+fn cart_news(game: Game) -> Line {
+  if game.carts.first_where(cart => cart.activity is :frightened) is some(cart) {
+    return Line {
+      text: "THUD! The giant has surprised {cart.farm.sill.title}'s cart.",
+      ink: :alarm,
+    }
+  }
+
+  parts = [
+    (Activity.working, "at work"),
+    (:fleeing, "called away"),
+    (:waiting, "waiting"),
+  ].filter_map(((activity, words)) => {
+    count = game.carts.count(cart => cart.activity == activity)
+    if count > 0 { "{count} {words}" } else { none }
+  })
+
+  Line { text: "Carts: {parts.join(", ")}." }
+}
+
+fn glass_news(game: Game) -> Line {
+  planned = game.carrier.planned(game.glasses)
+  if Sill.all.first_where(sill => planned.water_at(sill) == 0) is some(sill) {
+    return Line {
+      text: "The glass at {sill.key} is dry. Press {sill.key} to refill it.",
+      ink: :alarm,
+    }
+  }
+
+  if planned.in_hand > 0 {
+    return prompt("You have a glass to spare. Press a house's letter to set it there.")
+  }
+
+  Line { text: "" }
+}
