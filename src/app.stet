@@ -8,6 +8,7 @@ import ./valley { Sill }
 pub type Stage = morning | working | paused | evening
 
 pub type App {
+  pub readonly seed: Int,
   pub readonly game: Game,
   pub readonly stage: Stage = :morning,
   // Why the last key did nothing.
@@ -15,7 +16,7 @@ pub type App {
   pub readonly has_quit: Bool = false,
 }
 
-pub fn App.new(seed: Int) -> App { App { game: Game.new(seed) } }
+pub fn App.new(seed: Int) -> App { App { seed, game: Game.new(seed) } }
 
 pub fn App.is_running(self) -> Bool { @stage is :working }
 
@@ -29,6 +30,7 @@ pub fn App.press(edit self, key: Key) {
   @refusal = none
   match key {
     :char('q') => @has_quit = true
+    :char('n') if @game.is_over() => self = App.new(@seed +% 1)
     // Evening can fall between two keys, so only Enter dismisses it.
     :enter if @stage is :evening => @leave_evening()
     _ if @stage is :evening => {}

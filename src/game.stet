@@ -12,8 +12,8 @@ import ./warning { Warning }
 import ./week { Day, Tally }
 
 const first_stacks = 3
-const ticks_per_stack = 120
-const ticks_per_cart_turn = 4
+const ticks_per_stack = 80
+const ticks_per_cart_turn = 5
 const ticks_per_carrier_turn = 3
 
 // The water that a glass loses in a tick.

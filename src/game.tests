@@ -64,3 +64,54 @@ test "each morning brings a farm, and some bring a glass, until Sunday evening" 
 
   expect mornings == [(2, 3), (3, 3), (4, 4), (5, 4), (6, 4), (7, 5), (8, 5)]
 }
+
+// Each sill is as far as it can be from the barn and the sills before it.
+fn spread_out(game: Game) -> List<Sill> {
+  var chosen = List<Sill>()
+  for _ in 0..game.glasses.owned {
+    rivals: List<Cell> = if chosen.is_empty() {
+      [valley.barn]
+    } else {
+      chosen.map(sill => sill.cell)
+    }
+
+    farthest = Sill.all
+      .filter(sill => game.is_built(sill))
+      .max_by(sill => rivals.map(cell => cell.squared_distance_to(sill.cell)).min() else 0)
+    chosen.push(farthest else panic("there are houses"))
+  }
+
+  chosen
+}
+
+fn in_the_village(game: Game) -> List<Sill> { copy Sill.all[..min(game.glasses.owned, 4)] }
+
+// Plays a week, moving the glasses each morning and keeping them more than half full.
+fn play_week(seed: Int, choose_sills: fn(Game) -> List<Sill>) -> Tally {
+  var game = Game.new(seed)
+  loop {
+    sills = choose_sills(game)
+    for sill in Sill.all.filter(sill => not sills.has(sill)) {
+      game.order(:fetch(sill)) catch _ {}
+    }
+
+    while not game.is_evening() {
+      for sill in sills.filter(sill => (game.glasses.water_at(sill) else 0) < glasses.full / 2) {
+        game.order(:fill(sill)) catch _ {}
+      }
+
+      game.run(1s)
+    }
+
+    if game.is_over() { return game.tally() }
+    game.sleep()
+  }
+}
+
+test "it takes spreading the glasses out to fill the barn" {
+  set_time_limit(120s)
+  spread = play_week(1, spread_out)
+  huddled = play_week(1, in_the_village)
+  expect huddled.delivered < week.winter_needs <= spread.delivered
+  expect spread.false_alarms < huddled.false_alarms * 2 / 3
+}

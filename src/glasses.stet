@@ -3,8 +3,8 @@ import ./tremors { TimingError }
 import ./valley { Sill }
 
 pub const full = 1200
-pub const fresh_error = 30
-pub const low_error = 70
+pub const fresh_error = 70
+pub const low_error = 140
 const low_mark = full / 3
 
 pub type Water = Int where 0 <= it <= full

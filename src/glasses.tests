@@ -13,9 +13,9 @@ test "a glass times worse when it's low, and not at all when it's dry" {
   expect glasses.error_at(:inn) is none
   _ = glasses.fill(:inn)
   glasses.evaporate(:inn, 799)
-  expect glasses.error_at(:inn) == 30
-  glasses.evaporate(:inn, 1)
   expect glasses.error_at(:inn) == 70
+  glasses.evaporate(:inn, 1)
+  expect glasses.error_at(:inn) == 140
   glasses.evaporate(:inn, 1000)
   expect glasses.water_at(:inn) == 0 and glasses.error_at(:inn) is none
 }
@@ -25,5 +25,5 @@ test "topping up needs no spare glass" {
   _ = glasses.fill(:inn)
   glasses.evaporate(:inn, full)
   expect glasses.fill(:inn)
-  expect glasses.error_at(:inn) == 30 and glasses.in_hand == 0
+  expect glasses.error_at(:inn) == 70 and glasses.in_hand == 0
 }

@@ -4,6 +4,7 @@ import ./carts { Activity }
 import ./game { Game }
 import ./inks { Ink }
 import ./valley { Sill }
+import ./week
 
 pub data Line { text: Text, ink: Ink = :plain }
 
@@ -13,6 +14,10 @@ pub fn lines(state: App) -> [Line; 2] {
     :morning => (morning_news(game), prompt("Plan your errands. Space starts the day."))
     :working => (cart_news(game), glass_news(game))
     :paused => (cart_news(game), prompt("Paused. You can still plan errands. Space goes on."))
+    :evening if game.is_over() => (
+      Line { text: week.verdict(game.tally().delivered), ink: :hay },
+      prompt("That was week number {state.seed}. Press n for a new one."),
+    )
     :evening => (
       Line { text: "The fog lifts. Here are the giant's footprints, and where he fell asleep." },
       prompt("Press Enter to go to bed."),

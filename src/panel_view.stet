@@ -74,7 +74,7 @@ fn draw_notes(edit frame: Frame, top: Int, report: Report) {
     sill = Sill.all.first_where(sill => sill.cell == tremor.place)
       else panic("glasses stand only on sills")
     delay = "+{tremor.time - in_order[0].time}".pad_start(5)
-    line = "{sill.key} {sill.title.pad_end(9)}{delay} ±{tremor.error} ms"
+    line = "{sill.key} {sill.title.pad_end(8)}{delay} ±{tremor.error} ms"
     write(edit frame, 0, top + 1 + at, line, :plain)
   }
 

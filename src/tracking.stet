@@ -96,7 +96,7 @@ pub fn Tracker.is_trembling(self, sill: Sill) -> Bool {
     or (@shaking is some(shaking) and is_fresh_tremor_at(sill, @now, shaking.recorded))
 }
 
-const ripple_millis = 300
+const ripple_millis = 400
 
 fn is_fresh_tremor_at(sill: Sill, now: Millis, recorded: [Tremor]) -> Bool {
   recorded.any(tremor => tremor.place == sill.cell and now - tremor.time < ripple_millis)

@@ -43,13 +43,13 @@ test "a dry glass says nothing, and a low one owns up to a larger error" {
   var tracker = Tracker.new(Cell { x: 14, y: 10 }, random.new(1))
   _ = tracker.follow_step(glasses)
   expect tracker.report.tremors.map(tremor => (tremor.place, tremor.error))
-    == [(Sill.inn.cell, 30), (Sill.ivy.cell, 70)]
+    == [(Sill.inn.cell, 70), (Sill.ivy.cell, 140)]
 }
 
 test "the patch grows back to the whole valley when the glasses are gone" {
   var tracker = Tracker.new(Cell { x: 14, y: 8 }, random.new(1))
   _ = tracker.follow_step(glasses_on([:elm, :gorse, :juniper]))
-  expect tracker.report.warning.patch.size() < 10
+  expect tracker.report.warning.patch.size() < 25
   _ = tracker.follow_step(glasses_on([]))
   expect tracker.report.warning.patch.size() == 532
 }
@@ -71,6 +71,6 @@ test "the recorded times wander over the whole stated error" {
     slips.push(tracker.report.tremors[0].time - arrival)
   }
 
-  expect slips.all(slip => slip.abs() <= 30)
-  expect slips.any(slip => slip < -25) and slips.any(slip => slip > 25)
+  expect slips.all(slip => slip.abs() <= 70)
+  expect slips.any(slip => slip < -60) and slips.any(slip => slip > 60)
 }

@@ -62,12 +62,13 @@ fn draw_header(edit frame: Frame, game: Game) {
   daylight = panel_view.gauge(week.ticks_per_day - game.today.ticks, week.ticks_per_day, 16)
   write(edit frame, 0, 0, game.today.day.title, :strong)
   write(edit frame, 10, 0, daylight, :plain)
-  write(edit frame, 30, 0, "Hay in the barn {game.tally().delivered}", :hay)
+  write(edit frame, 30, 0, "Hay in the barn {game.tally().delivered}/{week.winter_needs}", :hay)
   write(edit frame, panel_column, 0, "False alarms {game.tally().false_alarms}", :notice)
 }
 
 fn key_help(state: App) -> Str {
   match state.stage {
+    :evening if state.game.is_over() => "n new week  q quit"
     :evening => "Enter go on  q quit"
     else => "a-l fill  A-L fetch  Backspace undo  Space pause/go  q quit"
   }

@@ -84,7 +84,7 @@ test "the highlighted cells are the clerk's patch" {
   player.press("abc ")
   player.wait(7s)
   patch = player.state.game.tracker.report.warning.patch
-  expect player.sees("Patch of {patch.size()} cell") and player.sees("+0 ±30 ms")
+  expect player.sees("Patch of {patch.size()} cell") and player.sees("+0 ±70 ms")
   for index, color in player.backgrounds() {
     expect (color == :numbered(inks.Paper.patch.color)) == patch.has(valley.all_cells[index])
   }
@@ -129,4 +129,19 @@ test "evening shows the footprints and the tally, and only Enter leads on to mor
   expect player.state.game.carrier.errands.is_empty()
   player.press("\r")
   expect player.sees("Tuesday") and player.sees("has been cleared") and not player.sees("Zz")
+}
+
+test "Sunday ends with a verdict, and only then does n start a new week" {
+  set_time_limit(120s)
+  var player = Player.new()
+  for _ in 0..7 {
+    player.press(" ")
+    while player.state.is_running() { player.state.tick() }
+    if not player.state.game.is_over() { player.press("n\r") }
+  }
+
+  player.press("\r ")
+  expect player.sees("Sunday") and player.sees("A thin winter") and player.sees("week number 1.")
+  player.press("n")
+  expect player.sees("Monday") and player.state.seed == 2
 }

@@ -14,6 +14,21 @@ pub table Day | title: Str  | new_farms: Size | new_glasses: Size {
 
 pub fn Day.next(self) -> Day? { Day.all.get(Int(self) + 1) }
 
+// The loads that the village needs in the barn by Sunday night.
+pub const winter_needs = 320
+
+pub fn verdict(delivered: Int) -> Str {
+  if delivered >= winter_needs + 40 {
+    "The barn doors won't shut! The giant is invited to the harvest supper."
+  } else if delivered >= winter_needs {
+    "There's hay for the whole winter. The village drinks your health, in water."
+  } else if delivered >= winter_needs - 80 {
+    "Not quite enough. The cows will be grumbling by February."
+  } else {
+    "A thin winter lies ahead. The clerk suggests spreading the glasses out."
+  }
+}
+
 pub data Tally {
   delivered: Int = 0,
   flattened: Int = 0,
@@ -30,4 +45,8 @@ pub fn Tally.since(self, before: Tally) -> Tally {
     surprises: @surprises - before.surprises,
     false_alarms: @false_alarms - before.false_alarms,
   }
+}
+
+test "the verdict turns on the last load" {
+  expect verdict(319).starts_with("Not quite") and verdict(320).starts_with("There's hay")
 }
