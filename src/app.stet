@@ -2,23 +2,30 @@
 import extra/tui { Key }
 import ./carrier { Errand, Refusal }
 import ./game { Game }
+import ./survey { Survey }
 import ./valley { Sill }
 
 // The clock runs only while `:working`. Errands can be planned in the morning or during a pause.
 pub type Stage = morning | working | paused | evening
 
+// Something that takes the next key, and stops the clock until then.
+pub type Interruption = help | confirm_quit
+
 pub type App {
   pub readonly seed: Int,
   pub readonly game: Game,
   pub readonly stage: Stage = :morning,
+  pub readonly interruption: Interruption? = none,
+  // While the survey is open, it's of the glasses as they'll stand once the errands are done.
+  pub readonly survey: Survey? = none,
   // Why the last key did nothing.
   pub readonly refusal: Text? = none,
   pub readonly has_quit: Bool = false,
 }
 
-pub fn App.new(seed: Int) -> App { App { seed, game: Game.new(seed) } }
+pub fn App.new(seed: Int) -> App { App { seed, game: Game.new(seed), interruption: :help } }
 
-pub fn App.is_running(self) -> Bool { @stage is :working }
+pub fn App.is_running(self) -> Bool { @stage is :working and @interruption is none }
 
 pub fn App.tick(edit self) {
   if not @is_running() { return }
@@ -28,16 +35,40 @@ pub fn App.tick(edit self) {
 
 pub fn App.press(edit self, key: Key) {
   @refusal = none
+  interruption = @interruption.take()
+  if key == :char('q') {
+    // q is next to a, so it has to be pressed twice if there's a week to lose.
+    is_under_way = @game.tracker.now > 0 and not @game.is_over()
+    @has_quit = interruption == :confirm_quit or not is_under_way
+    @interruption = :confirm_quit
+  } else if interruption is none {
+    @play(key)
+  }
+}
+
+fn App.play(edit self, key: Key) {
+  var shows_survey = @survey is not none
   match key {
-    :char('q') => @has_quit = true
-    :char('n') if @game.is_over() => self = App.new(@seed +% 1)
+    :char('?') => @interruption = :help
+    :char('n') if @game.is_over() => self = App { ..App.new(@seed +% 1), interruption: none }
     // Evening can fall between two keys, so only Enter dismisses it.
     :enter if @stage is :evening => @leave_evening()
     _ if @stage is :evening => {}
     :char(' ') => @stage = if @stage is :working { :paused } else { :working }
+    :tab => {
+      shows_survey = not shows_survey
+      if @stage is :working { @stage = :paused }
+    }
     :backspace => @game.drop_last_errand()
     :char(letter) => if errand_for(letter) is some(errand) { @order(errand) }
     else => {}
+  }
+
+  // The survey hides the patch, so it closes when the clock starts.
+  @survey = if shows_survey and @stage is not :working {
+    Survey.new(@game.carrier.planned(@game.glasses))
+  } else {
+    none
   }
 }
 

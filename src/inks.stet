@@ -19,6 +19,7 @@ pub table Ink | color: u8 | is_bold: Bool {
   margin      | 94        | false
   cart        | 156       | true
   carrier     | 213       | true
+  survey      | 103       | false
   notice      | 215       | true
   alarm       | 203       | true
 }
@@ -26,6 +27,10 @@ pub table Ink | color: u8 | is_bold: Bool {
 pub table Paper | color: u8 {
   page          | 233
   fog           | 235
+  sharp         | 22
+  fair          | 23
+  vague         | 17
+  lost          | 53
   trail         | 60
   margin        | 52
   patch         | 130

@@ -4,6 +4,7 @@ import ./carts
 import ./game { Game }
 import ./glasses
 import ./inks { Ink, Paper }
+import ./survey { Grade, Survey }
 import ./valley { Cell, Sill }
 import ./warning { Risk }
 
@@ -18,16 +19,16 @@ table ground_tile(ground: valley.Ground) -> Tile {
   :pond               => Tile { text: "~~", ink: :pond }
 }
 
-pub const barn_tile = Tile { text: "▟▙", ink: :barn }
-pub const well_tile = Tile { text: "()", ink: :water }
-pub const stack_tile = Tile { text: "▲ ", ink: :hay }
+const barn_tile = Tile { text: "▟▙", ink: :barn }
+const well_tile = Tile { text: "()", ink: :water }
+const stack_tile = Tile { text: "▲ ", ink: :hay }
 const stubble_tile = Tile { text: ",,", ink: :stubble }
 const ruin_tile = Tile { text: "__", ink: :hay }
-pub const carrier_tile = Tile { text: "@ ", ink: :carrier }
-pub const footprint_tile = Tile { text: "●:", ink: :plain }
-pub const giant_tile = Tile { text: "Zz", ink: :strong }
-pub const patch_tile = Tile { text: "▒▒", ink: :patch }
-pub const margin_tile = Tile { text: "░░", ink: :margin }
+const carrier_tile = Tile { text: "@ ", ink: :carrier }
+const footprint_tile = Tile { text: "●:", ink: :plain }
+const giant_tile = Tile { text: "Zz", ink: :strong }
+const patch_tile = Tile { text: "▒▒", ink: :patch }
+const margin_tile = Tile { text: "░░", ink: :margin }
 
 pub fn water_ink(game: Game, sill: Sill) -> Ink {
   if game.tracker.is_trembling(sill) { return :ripple }
@@ -84,12 +85,23 @@ fn scenery(game: Game) -> List<Tile?> {
 
 // The color behind a cell, and a pattern for when nothing stands on it, which is all that a
 // terminal without colors shows.
-data Shading { paper: Paper, pattern: Tile? = none }
+pub data Shading { paper: Paper, pattern: Tile? = none }
 
 table shading(risk: Risk) -> Shading {
   :patch  => Shading { paper: :patch, pattern: patch_tile }
   :margin => Shading { paper: :margin, pattern: margin_tile }
   :clear  => Shading { paper: :fog }
+}
+
+pub table grade_shading(grade: Grade) -> Shading {
+  :sharp => Shading { paper: :sharp, pattern: Tile { text: "++", ink: :survey } }
+  :fair  => Shading { paper: :fair, pattern: Tile { text: "+ ", ink: :survey } }
+  :vague => Shading { paper: :vague, pattern: Tile { text: "- ", ink: :survey } }
+  :lost  => Shading { paper: :lost, pattern: Tile { text: "  ", ink: :survey } }
+}
+
+pub fn draw_survey(game: Game, survey: Survey) -> Frame {
+  paint(scenery(game), cell => grade_shading(survey.grade(cell)))
 }
 
 // When the fog lifts in the evening, the giant's footprints take the place of the patch.
@@ -102,6 +114,38 @@ pub fn draw_trail(game: Game) -> Frame {
 
 pub fn draw_patch(game: Game) -> Frame {
   paint(scenery(game), cell => shading(game.tracker.report.warning.risk(cell)))
+}
+
+// What the marks on the map mean.
+pub fn draw_legend(width: Int, is_evening: Bool) -> Frame {
+  entries: List<(Tile, Paper, Str)> = if is_evening {
+    [
+      (footprint_tile, :trail, "footprint"),
+      (giant_tile, :trail, "giant"),
+      (stack_tile, :fog, "hay"),
+      (ruin_tile, :fog, "flattened hay"),
+    ]
+  } else {
+    [
+      (patch_tile, :patch, "patch"),
+      (margin_tile, :margin, "margin"),
+      (stack_tile, :fog, "hay"),
+      (cart_tile(:working, false), :fog, "cart"),
+      (Tile { text: "▇a", ink: :water }, :fog, "glass"),
+      (barn_tile, :fog, "barn"),
+      (well_tile, :fog, "well"),
+      (carrier_tile, :fog, "you"),
+    ]
+  }
+
+  var frame = inks.blank_page(width, 1), column = 0
+  for (tile, paper, meaning) in entries {
+    frame.put(column, 0, tile.text, tile.ink.on(paper))
+    inks.write(edit frame, column + 3, 0, meaning, :faint)
+    column += meaning.size + 5
+  }
+
+  frame
 }
 
 fn paint(tiles: [Tile?], shade_of: fn(Cell) -> Shading) -> Frame {

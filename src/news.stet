@@ -24,6 +24,10 @@ pub fn lines(state: App) -> [Line; 2] {
     )
   }
 
+  if state.interruption == :confirm_quit {
+    return [first, prompt("Press q again to give up this week, or any other key to stay.")]
+  }
+
   [first, if state.refusal is some(text) { Line { text, ink: :alarm } } else { second }]
 }
 

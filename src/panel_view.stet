@@ -7,6 +7,7 @@ import ./game { Game }
 import ./glasses
 import ./inks { write }
 import ./map_view
+import ./survey { Grade }
 import ./valley { Sill }
 import ./week { Tally }
 
@@ -19,6 +20,27 @@ pub fn draw(game: Game) -> Frame {
   draw_notes(edit frame, 7, game.tracker.report)
   draw_errands(edit frame, 15, game.carrier)
   frame
+}
+
+pub fn draw_survey(game: Game) -> Frame {
+  var frame = inks.blank_page(columns, valley.height)
+  draw_glasses(edit frame, 0, game)
+  draw_grades(edit frame, 7)
+  draw_errands(edit frame, 15, game.carrier)
+  frame
+}
+
+fn draw_grades(edit frame: Frame, top: Int) {
+  write(edit frame, 0, top, "SURVEY", :strong)
+  write(edit frame, 0, top + 1, "After your errands, a", :plain)
+  write(edit frame, 0, top + 2, "step makes a patch of", :plain)
+  for at, grade in Grade.all {
+    shade = map_view.grade_shading(grade)
+    tile = shade.pattern else panic("every grade has a pattern")
+    frame.put(0, top + 3 + at, tile.text, tile.ink.on(shade.paper))
+    size = if grade is :lost { "more than that" } else { "up to {grade.most_cells} cells" }
+    write(edit frame, 3, top + 3 + at, size, :plain)
+  }
 }
 
 pub fn draw_evening(game: Game) -> Frame {

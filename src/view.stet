@@ -3,6 +3,7 @@ import extra/term_ui as ui
 import extra/tui { Frame }
 import ./app { App }
 import ./game { Game }
+import ./help_view
 import ./inks { write }
 import ./map_view
 import ./news
@@ -42,17 +43,22 @@ pub fn show(edit state: App) {
 }
 
 fn draw(state: App) -> Frame {
+  if state.interruption == :help { return help_view.draw(columns, rows) }
+
   game = state.game
   var frame = inks.blank_page(columns, rows)
   draw_header(edit frame, game)
   (map, panel) = if state.stage is :evening {
     (map_view.draw_trail(game), panel_view.draw_evening(game))
+  } else if state.survey is some(survey) {
+    (map_view.draw_survey(game, survey), panel_view.draw_survey(game))
   } else {
     (map_view.draw_patch(game), panel_view.draw(game))
   }
 
   frame.put_frame(0, 1, map)
   frame.put_frame(panel_column, 1, panel)
+  frame.put_frame(0, news_row - 1, map_view.draw_legend(columns, state.stage is :evening))
   for at, line in news.lines(state) { write(edit frame, 0, news_row + at, line.text, line.ink) }
   write(edit frame, 0, rows - 1, key_help(state), :faint)
   frame
@@ -69,7 +75,7 @@ fn draw_header(edit frame: Frame, game: Game) {
 fn key_help(state: App) -> Str {
   match state.stage {
     :evening if state.game.is_over() => "n new week  q quit"
-    :evening => "Enter go on  q quit"
-    else => "a-l fill  A-L fetch  Backspace undo  Space pause/go  q quit"
+    :evening => "Enter go on  ? help  q quit"
+    else => "a-l fill  A-L fetch  Bksp undo  Tab survey  Space pause/go  ? help  q quit"
   }
 }

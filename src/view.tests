@@ -3,9 +3,11 @@ import ./valley
 
 type Player { state: App, session: ui.Session }
 
+// A player who has read the opening page.
 fn Player.new(size: (Int, Int) = (80, 24)) -> Player {
   var player = Player { state: App.new(1), session: ui.Session.new(size) }
   _ = player.look()
+  player.press("\r")
   player
 }
 
@@ -45,7 +47,8 @@ test "only the farms that have been cleared are on the map" {
   var player = Player.new()
   expect player.look().text().count("⌂") == 6 and player.look().text().count("o?") == 2
   hidden = player.state.game.carts.count(cart => player.state.game.hay.stacks.has(cart.cell))
-  expect player.look().text().count("▲ ") == 6 - hidden
+  in_legend = 1
+  expect player.look().text().count("▲ ") == 6 - hidden + in_legend
 }
 
 test "a letter sets a glass on its sill, and a capital fetches it" {
@@ -144,4 +147,36 @@ test "Sunday ends with a verdict, and only then does n start a new week" {
   expect player.sees("Sunday") and player.sees("A thin winter") and player.sees("week number 1.")
   player.press("n")
   expect player.sees("Monday") and player.state.seed == 2
+}
+
+test "the survey stops the clock, follows the errands, and closes when the clock starts" {
+  var player = Player.new()
+  player.press(" \t")
+  expect player.sees("SURVEY") and not player.state.is_running()
+  empty = player.backgrounds()
+  player.press("abc")
+  expect player.backgrounds() != empty
+  player.press("\x7f\x7f")
+  expect player.backgrounds() == empty
+  player.press(" ")
+  expect player.sees("CLERK'S NOTES") and player.state.is_running()
+}
+
+test "help stops the clock, and the key that closes it does nothing else" {
+  var player = Player.new()
+  player.press(" ?")
+  player.wait(1s)
+  expect player.sees("Footsteps in the Water Glass") and player.state.game.tracker.now == 0
+  player.press("a")
+  expect player.state.is_running() and player.state.game.carrier.errands.is_empty()
+}
+
+test "quitting a week that's under way takes two q's in a row" {
+  var player = Player.new()
+  player.press(" ")
+  player.wait(1s)
+  player.press("qaq")
+  expect player.sees("Press q again") and not player.session.has_quit()
+  player.press("q")
+  expect player.session.has_quit()
 }
