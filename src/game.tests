@@ -1,3 +1,6 @@
+import ./map_view
+import ./panel_view
+
 fn Game.run(edit self, time: Duration) {
   for _ in 0..time.ms() / tracking.tick_millis { @tick() }
 }
@@ -13,6 +16,17 @@ test "the mowers raise stacks in the fields, and the giant flattens some" {
   game.run(55s)
   expect game.hay.raised > 6 and game.hay.flattened > 0
   expect game.hay.stacks.all(stack => game.farms().any(farm => farm.field().has(stack)))
+}
+
+test "the map and the panel give no hint of the giant beyond the clerk's report" {
+  var here = Game.new(1), there = Game.new(1)
+  here.tracker = Tracker.new(Cell { x: 8, y: 6 }, random.new(1))
+  there.tracker = Tracker.new(Cell { x: 19, y: 12 }, random.new(1))
+  here.run(4s)
+  there.run(4s)
+  expect here.today.trail.size == 2 and here.today.trail != there.today.trail
+  expect map_view.draw_patch(here).runs() == map_view.draw_patch(there).runs()
+  expect panel_view.draw(here).runs() == panel_view.draw(there).runs()
 }
 
 fn with_glasses_on(sills: [Sill]) -> Game {

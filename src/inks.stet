@@ -9,17 +9,17 @@ pub table Ink | color: u8 | is_bold: Bool {
   grass       | 239       | false
   woods       | 65        | false
   pond        | 67        | false
-  stubble     | 101       | false
+  stubble     | 143       | false
   hay         | 220       | true
   barn        | 167       | false
   water       | 81        | true
   low_water   | 229       | true
   ripple      | 231       | true
-  patch       | 172       | false
+  patch       | 130       | false
   margin      | 94        | false
   cart        | 156       | true
   carrier     | 213       | true
-  survey      | 103       | false
+  survey      | 108       | false
   notice      | 215       | true
   alarm       | 203       | true
 }
@@ -28,12 +28,12 @@ pub table Paper | color: u8 {
   page          | 233
   fog           | 235
   sharp         | 22
-  fair          | 23
-  vague         | 17
-  lost          | 53
+  fair          | 58
+  vague         | 237
+  lost          | 16
   trail         | 60
-  margin        | 52
-  patch         | 130
+  margin        | 238
+  patch         | 94
 }
 
 pub fn Ink.on(self, paper: Paper) -> Style {

@@ -35,3 +35,8 @@ test "it says so if there's no terminal" {
   Terminal.attached = false
   expect main() == 1 and Log.lines.any(line => line.contains("can't use the terminal"))
 }
+
+test "a seed has to be a number" {
+  Env.arguments = ["--seed", "giant"]
+  expect main() == 2 and Terminal.mode is :normal
+}

@@ -38,11 +38,16 @@ pub fn water_ink(game: Game, sill: Sill) -> Ink {
   }
 }
 
+fn house_ink(game: Game, sill: Sill) -> Ink {
+  if game.carrier.errands.has(:fill(sill)) { return :carrier }
+  if game.is_sunny(sill) { :hay } else { :strong }
+}
+
 const water_levels = ["▁", "▂", "▃", "▄", "▅", "▆", "▇"]
 
 fn sill_tile(game: Game, sill: Sill) -> Tile {
   water = game.glasses.water_at(sill)
-    else return Tile { text: "⌂{sill.key}", ink: if game.is_sunny(sill) { :hay } else { :strong } }
+    else return Tile { text: "⌂{sill.key}", ink: house_ink(game, sill) }
 
   mark = if game.tracker.is_trembling(sill) {
     "≈"
@@ -153,8 +158,14 @@ fn paint(tiles: [Tile?], shade_of: fn(Cell) -> Shading) -> Frame {
   for index, standing in tiles {
     cell = valley.all_cells[index]
     shade = shade_of(cell)
-    tile = standing else shade.pattern else ground_tile(cell.ground())
+    ground = ground_tile(cell.ground())
+    tile = standing else shade.pattern else ground
     frame.put(2 * cell.x, cell.y, tile.text, tile.ink.on(shade.paper))
+
+    // Woods and ponds keep half of their cell, so that the valley shows through a large patch.
+    if standing is none and cell.ground() is not :meadow {
+      frame.put(2 * cell.x, cell.y, "{ground.text.char_list()[0]}", ground.ink.on(shade.paper))
+    }
   }
 
   frame

@@ -2,6 +2,7 @@
 import ./app { App }
 import ./carts { Activity }
 import ./game { Game }
+import ./glasses
 import ./inks { Ink }
 import ./valley { Sill }
 import ./week
@@ -71,6 +72,10 @@ fn glass_news(game: Game) -> Line {
       text: "The glass at {sill.key} is dry. Press {sill.key} to refill it.",
       ink: :alarm,
     }
+  }
+
+  if Sill.all.first_where(sill => planned.error_at(sill) == glasses.low_error) is some(sill) {
+    return prompt("The glass at {sill.key} is low, and its times are vaguer.")
   }
 
   if planned.in_hand > 0 {

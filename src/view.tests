@@ -115,11 +115,13 @@ test "the clock waits for Space, and Space stops it again" {
   expect player.state.game.tracker.now == 1000 and player.sees("Paused")
 }
 
-test "the player is told of a dry glass" {
+test "the player is told of a low glass, and then a dry one" {
   var player = Player.new()
   sunny = player.state.game.today.sunny_sills[0]
   player.press("{sunny.key} ")
-  for _ in 0..700 { player.state.tick() }
+  for _ in 0..550 { player.state.tick() }
+  expect player.sees("The glass at {sunny.key} is low")
+  for _ in 0..150 { player.state.tick() }
   expect player.sees("The glass at {sunny.key} is dry")
 }
 
@@ -179,4 +181,48 @@ test "quitting a week that's under way takes two q's in a row" {
   expect player.sees("Press q again") and not player.session.has_quit()
   player.press("q")
   expect player.session.has_quit()
+}
+
+type Move = fill(valley.Sill) | fetch(valley.Sill) | space | tab | undo | enter | help | wait(u8)
+type Moves = List<Move> where it.size <= 25
+
+// Checks the game as it's really put together, which the claims on its parts don't.
+fn Player.tick_and_check(edit self) {
+  before = copy @state.game
+  @state.tick()
+  game = @state.game
+  warning = game.tracker.report.warning
+  for at, cart in game.carts {
+    from = before.carts[at].cell
+    expect warning.zone.has(from) or not warning.zone.has(cart.cell)
+  }
+
+  if game.tally().surprises > before.tally().surprises {
+    expect before.carts.any(cart => before.tracker.report.warning.zone.has(cart.cell))
+  }
+
+  if game.today.trail.last() is some(foot) { expect warning.zone.has(foot) }
+}
+
+test "whatever is played, carts keep out of the zone and the giant stays in it" (
+  seed: Int,
+  moves: Moves,
+) {
+  set_time_limit(120s)
+  var player = Player { state: App.new(seed), session: ui.Session.new((80, 24)) }
+  player.press("\rabc ")
+  for move in moves {
+    match move {
+      :fill(sill) => player.press("{sill.key}")
+      :fetch(sill) => player.press("{sill.key.upper_ascii()}")
+      :space => player.press(" ")
+      :tab => player.press("\t")
+      :undo => player.press("\x7f")
+      :enter => player.press("\r")
+      :help => player.press("?")
+      :wait(ticks) => for _ in 0..4 * Int(ticks) { player.tick_and_check() }
+    }
+  }
+
+  expect player.sees("Footsteps") or player.sees("Hay in the barn")
 }
