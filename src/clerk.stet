@@ -15,9 +15,14 @@ fn moment_of_step(cell: Cell, recorded: [Tremor]) -> Millis? {
 
   var earliest = Int.min_value(), latest = Int.max_value()
   for at, tremor in recorded {
-    invariant earliest <= latest and explains(cell, earliest, recorded[..at])
+    invariant earliest <= latest
+    invariant every done in recorded[..at] {
+      done.time - (latest + travel_time(cell, done.place)) >= -done.error
+        and done.time - (earliest + travel_time(cell, done.place)) <= done.error
+    }
+
     invariant every moment: Millis {
-      (earliest <= moment <= latest) == explains(cell, moment, recorded[..at])
+      if explains(cell, moment, recorded) { earliest <= moment <= latest }
     }
 
     middle = tremor.time - travel_time(cell, tremor.place)

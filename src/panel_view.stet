@@ -117,7 +117,7 @@ fn draw_errands(edit frame: Frame, top: Int, player: Carrier) {
 
   errand = player.errands.first() else return write(edit frame, 0, top + 1, "None.", :faint)
   task = match errand {
-    :fill(_) if player.jug == 0 => "Well, then"
+    :fill(_) if player.jug == 0 => "Get water for"
     :fill(_) => "Fill"
     :fetch(_) => "Fetch"
   }
