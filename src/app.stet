@@ -3,7 +3,11 @@ import extra/tui { Key }
 import ./carrier { Errand, Refusal }
 import ./game { Game }
 import ./survey { Survey }
+import ./tremors { Millis }
 import ./valley { Sill }
+
+// A refusal takes the place of the news about the glasses, so it mustn't stay for long.
+const refusal_millis = 3000
 
 // The clock runs only while `:working`. Errands can be planned in the morning or during a pause.
 pub type Stage = morning | working | paused | evening
@@ -20,6 +24,7 @@ pub type App {
   pub readonly survey: Survey? = none,
   // Why the last key did nothing.
   pub readonly refusal: Text? = none,
+  refused_at: Millis = 0,
   pub readonly has_quit: Bool = false,
 }
 
@@ -31,6 +36,7 @@ pub fn App.tick(edit self) {
   if not @is_running() { return }
   @game.tick()
   if @game.is_evening() { @stage = :evening }
+  if @stage is :evening or @game.tracker.now - @refused_at >= refusal_millis { @refusal = none }
 }
 
 pub fn App.press(edit self, key: Key) {
@@ -92,7 +98,10 @@ pub fn key_for(errand: Errand) -> Char {
 }
 
 fn App.order(edit self, errand: Errand) {
-  @game.order(errand) catch refusal { @refusal = explain(refusal, errand.sill()) }
+  @game.order(errand) catch refusal {
+    @refusal = explain(refusal, errand.sill())
+    @refused_at = @game.tracker.now
+  }
 }
 
 fn explain(refusal: Refusal, sill: Sill) -> Text {

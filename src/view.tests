@@ -81,6 +81,19 @@ test "an errand that can't be done says why, until the next key" {
   expect player.sees("Nobody lives at {wild[0].key} yet.")
 }
 
+test "a refusal gives way after a few seconds, or at evening" {
+  var player = Player.new()
+  player.press(" D")
+  player.wait(2950ms)
+  expect player.sees("no glass to fetch")
+  player.wait(50ms)
+  expect not player.sees("no glass to fetch")
+  while player.state.game.today.ticks < week.ticks_per_day - 1 { player.state.tick() }
+  player.press("D")
+  player.wait(50ms)
+  expect player.sees("Press Enter to go to bed.")
+}
+
 test "the highlighted cells are the clerk's patch" {
   var player = Player.new()
   expect player.sees("Could be anywhere!")
