@@ -15,3 +15,29 @@
 4. A cart never drives into the patch or its margin, and a cart outside them is never surprised.
 5. No hay appears or vanishes: each stack is standing, on a cart, in the barn, flattened or spilled.
 6. No glass is lost or doubled by moving it, and a dry glass tells the clerk nothing.
+
+## Other rules
+- Shaking goes in a straight line at 40 ms a cell, rounded down to a whole millisecond, whatever is
+  in the way. It reaches the whole valley.
+- A glass is timed to ±70 ms, or ±140 ms in its last third. A recorded time is off by a random amount
+  within that error. A glass that's set down after the shaking has passed misses that footstep.
+- The clerk redraws the patch when the shaking has reached the last wet glass. Until then, the
+  previous patch stands.
+- The giant steps to a touching cell every 1.4 to 2 seconds, and often heads for hay. He flattens a
+  stack that he steps on, which shows at once. He never steps on a building.
+- A footstep on or beside a cart surprises it. The cart spills its load, and stops for 2.5 seconds.
+- The margin is two cells deep: one for the next step, and one for the surprise.
+- A cart in the patch or the margin makes for the nearest clear cell, and stays put if it can't reach
+  one. Any other cart goes around them, or waits where it is if there's no way to its goal.
+- A false alarm is counted for each cart, at each footstep, that the clerk stops and that a patch of
+  just the true cell wouldn't have stopped.
+- A field has room for six stacks, starts with three, and gains one every 4 seconds. Each cart hauls
+  only its own farm's hay.
+- A glass lasts 60 seconds, or 30 in the sun. A third of the sills are sunny, chosen each morning.
+- There are three glasses on Monday, a fourth on Wednesday and a fifth on Saturday.
+- The jug fills three glasses. The player goes to the well unasked when it's empty, or when there
+  are no errands. A fetched glass is emptied.
+- Nothing moves or dries overnight, during a pause, or while the window is too small.
+- The survey supposes that each glass is timed perfectly, so a real patch may be larger or smaller.
+- Without colors, a cell that has a house, a field or a cart on it doesn't show the patch's pattern.
+- Nothing is saved. After Sunday, `n` starts the week with the next seed.
