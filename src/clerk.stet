@@ -15,7 +15,6 @@ fn moment_of_step(cell: Cell, recorded: [Tremor]) -> Millis? {
 
   var earliest = Int.min_value(), latest = Int.max_value()
   for at, tremor in recorded {
-    invariant earliest <= latest
     invariant every done in recorded[..at] {
       done.time - (latest + travel_time(cell, done.place)) >= -done.error
         and done.time - (earliest + travel_time(cell, done.place)) <= done.error

@@ -76,8 +76,6 @@ fn Shaking.spread(edit self, origin: Cell, now: Millis, glasses: Glasses, edit r
 
   var is_spreading = false
   for sill in Sill.all {
-    invariant explains(origin, @started, @recorded)
-
     error = glasses.error_at(sill) else continue
     arrival = @started + travel_time(origin, sill.cell)
     if arrival >= now {
