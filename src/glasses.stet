@@ -29,6 +29,9 @@ pub fn Glasses.water_at(self, sill: Sill) -> Water? { @water[Int(sill)] }
 // The timing error of the glass on this sill, or none if nothing there can tremble.
 pub fn Glasses.error_at(self, sill: Sill) -> TimingError? {
   claim (result is not none) == (@water_at(sill) is some(level) and level > 0)
+  claim if @water_at(sill) is some(level) and level > 0 {
+    result == if 3 * level <= full { 140 } else { 70 }
+  }
 
   match try @water_at(sill) {
     0 => none

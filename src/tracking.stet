@@ -31,6 +31,76 @@ pub type Tracker {
   claim if @shaking is some(shaking) { explains(@giant.cell, shaking.started, shaking.recorded) }
   // Once a footstep has been timed, the giant is in the patch.
   claim if @shaking is none { @report.warning.patch.has(@giant.cell) }
+  // Only the sills that the shaking has passed have a tremor, so none can get a second.
+  claim if @shaking is some(shaking) {
+    every tremor in shaking.recorded {
+      shaking.started + travel_time(@giant.cell, tremor.place) < @now
+    }
+  }
+  claim if @shaking is some(shaking) { has_no_sill_twice(shaking.recorded) }
+  // The clerk never hears from a sill twice for one footstep.
+  claim has_no_sill_twice(@report.tremors)
+
+spec fn count_at(sill: Sill, recorded: [Tremor]) -> Int {
+  recorded.count(tremor => tremor.place == sill.cell)
+}
+
+spec fn has_no_sill_twice(recorded: [Tremor]) -> Bool {
+  every sill: Sill { count_at(sill, recorded) <= 1 }
+}
+
+spec fn is_wet(sill: Sill, glasses: Glasses) -> Bool {
+  glasses.water_at(sill) is some(level) and level > 0
+}
+
+// Whether a wet glass stands where this shaking arrives in the tick before `now`.
+spec fn Shaking.shakes(self, sill: Sill, origin: Cell, now: Int, glasses: Glasses) -> Bool {
+  is_wet(sill, glasses) and now - tick_millis <= @started + travel_time(origin, sill.cell) < now
+}
+
+spec fn Shaking.has_further_to_go(self, origin: Cell, now: Int, glasses: Glasses) -> Bool {
+  any sill: Sill {
+    is_wet(sill, glasses) and @started + travel_time(origin, sill.cell) >= now
+  }
+}
+
+// Whether `after` is this shaking's tremors, and then one for each glass that it shakes, with that
+// glass's place and error, and nothing else.
+spec fn Shaking.leads_to(self, after: [Tremor], origin: Cell, now: Int, glasses: Glasses) -> Bool {
+  @recorded.is_prefix_of(after)
+    and (every tremor in after[@recorded.size..] {
+      any sill: Sill {
+        @shakes(sill, origin, now, glasses)
+          and tremor.place == sill.cell
+          and tremor.error == glasses.error_at(sill)
+      }
+    })
+    and every sill: Sill {
+      count_at(sill, after)
+        == count_at(sill, @recorded) + if @shakes(sill, origin, now, glasses) { 1 } else { 0 }
+    }
+}
+
+// All that one tick may do to the tremors, on their way from these glasses to the clerk.
+pub spec fn Tracker.listened_to(self, glasses: Glasses, before: Tracker) -> Bool {
+  // A footstep starts with no tremors, and between footsteps the report stands.
+  earlier = before.shaking else {
+    return @report == before.report
+      and if @shaking is some(new) { new.started == @now and new.recorded.is_empty() }
+  }
+
+  // The clerk gets them all, as soon as there's no wet glass left to reach.
+  origin = before.giant.cell
+  @giant.cell == origin
+    and if earlier.has_further_to_go(origin, @now, glasses) {
+      @report == before.report
+        and @shaking is some(later)
+        and later.started == earlier.started
+        and earlier.leads_to(later.recorded, origin, @now, glasses)
+    } else {
+      @shaking is none and earlier.leads_to(@report.tremors, origin, @now, glasses)
+    }
+}
 
 pub fn Tracker.new(start: Cell, take rng: Rng) -> Tracker {
   prove explains(start, 0, [])
@@ -45,6 +115,16 @@ pub fn Tracker.new(start: Cell, take rng: Rng) -> Tracker {
 }
 
 pub fn Tracker.tick(edit self, glasses: Glasses, haunts: [Cell]) -> Event {
+  claim @now == old @now + tick_millis
+  claim @listened_to(glasses, old self)
+
+  // The giant moves only with a footstep, and every footstep is announced and then timed.
+  claim match result {
+    :quiet => @giant.cell == old @giant.cell and (@shaking is none) == (old @shaking is none)
+    :landed(foot) => foot == @giant.cell and old @shaking is none and @shaking is not none
+    :reported(foot) => foot == @giant.cell and old @shaking is not none and @shaking is none
+  }
+
   // Wherever a foot lands, the clerk has already warned of every cell where it would be a surprise.
   claim if result is :landed(foot) {
     every cell: Cell {
@@ -73,9 +153,18 @@ pub fn Tracker.tick(edit self, glasses: Glasses, haunts: [Cell]) -> Event {
 fn Shaking.spread(edit self, origin: Cell, now: Millis, glasses: Glasses, edit rng: Rng) -> Bool {
   proved require explains(origin, @started, @recorded)
   claim explains(origin, @started, @recorded)
+  claim @started == old @started
+  claim (old self).leads_to(@recorded, origin, now, glasses)
+  claim result == @has_further_to_go(origin, now, glasses)
 
   var is_spreading = false
-  for sill in Sill.all {
+  for at, sill in Sill.all {
+    invariant every other: Sill {
+      count_at(other, @recorded)
+        == count_at(other, old @recorded)
+          + if Int(other) < at and @shakes(other, origin, now, glasses) { 1 } else { 0 }
+    }
+
     error = glasses.error_at(sill) else continue
     arrival = @started + travel_time(origin, sill.cell)
     if arrival >= now {

@@ -62,7 +62,9 @@ test "a glass that's set down after the shaking has passed misses that step" {
 }
 
 test "the recorded times wander over the whole stated error" {
-  glasses = glasses_on([:elm])
+  (dried, error) = each((0, 70), (1000, 140))
+  var glasses = glasses_on([:elm])
+  glasses.evaporate(:elm, dried)
   var tracker = Tracker.new(Cell { x: 14, y: 8 }, random.new(1)), slips = List<Int>()
   while slips.size < 100 {
     :landed(cell) = tracker.tick(glasses, []) else continue
@@ -71,6 +73,33 @@ test "the recorded times wander over the whole stated error" {
     slips.push(tracker.report.tremors[0].time - arrival)
   }
 
-  expect slips.all(slip => slip.abs() <= 70)
-  expect slips.any(slip => slip < -60) and slips.any(slip => slip > 60)
+  expect slips.all(slip => slip.abs() <= error)
+  expect slips.any(slip => slip < 10 - error) and slips.any(slip => slip > error - 10)
+}
+
+test "a glass that's fetched or dries up before the shaking gets there misses that step" {
+  var glasses = glasses_on([:inn, :elm, :fern])
+  var tracker = Tracker.new(Cell { x: 22, y: 14 }, random.new(1))
+  while not tracker.is_trembling(:inn) { _ = tracker.tick(glasses, []) }
+  if each(true, false) {
+    _ = glasses.fetch(:fern)
+  } else {
+    glasses.evaporate(:fern, all_glasses.full)
+  }
+
+  _ = tracker.follow_step(glasses)
+  expect tracker.report.tremors.map(tremor => tremor.place) == [Sill.inn.cell, Sill.elm.cell]
+}
+
+test "the giant steps every 1.4 to 2 seconds, however long the clerk takes" {
+  glasses = glasses_on(Sill.all)
+  var tracker = Tracker.new(Cell { x: 0, y: 0 }, random.new(1)), pauses = List<Int>(), last = 0
+  while pauses.size < 100 {
+    if tracker.tick(glasses, []) is :landed(_) {
+      pauses.push(tracker.now - last)
+      last = tracker.now
+    }
+  }
+
+  expect pauses.min() == 1400 and pauses.max() == 2000
 }
