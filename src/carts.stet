@@ -44,6 +44,7 @@ pub type Cart {
   pub readonly activity: Activity = :waiting,
   fright_left: Size = 0,
 }
+  claim if @fright_left > 0 { @activity is :frightened }
 
 pub fn Cart.new(farm: Farm) -> Cart { Cart { farm, cell: farm.corner } }
 
@@ -57,6 +58,9 @@ fn Cart.goals(self, hay: Hay) -> List<Cell> {
 pub fn Cart.take_turn(edit self, warning: Warning, edit hay: Hay) {
   claim if warning.patch.has(@cell) { warning.patch.has(old @cell) }
   claim if warning.zone.has(@cell) { warning.zone.has(old @cell) }
+  claim if warning.zone.has(old @cell) { @activity is :fleeing | :frightened }
+  claim if @activity is :frightened { old @activity is :frightened }
+  claim hay.spilled == (old hay).spilled
 
   if @fright_left > 0 {
     @fright_left -= 1

@@ -44,6 +44,10 @@ pub type Game {
   surprises: Size = 0,
   false_alarms: Size = 0,
 }
+  // Carts move, and the clerk hears of tremors, only on a tick. So its claims cover the whole game.
+  claim every pub method except [tick] {
+    (old @carts).is_prefix_of(@carts) and @tracker == old @tracker and @surprises == old @surprises
+  }
 
 // The same seed and the same keys at the same ticks give the same game.
 pub fn Game.new(seed: Int) -> Game {
@@ -110,8 +114,40 @@ fn Game.raise_stack(edit self, farm: Farm) {
   if @rng.choice(bare) is some(plot) { @hay.raise(plot) }
 }
 
+spec fn Game.carts_at_risk(self) -> Int {
+  @carts.count(cart => @tracker.report.warning.zone.has(cart.cell))
+}
+
 pub fn Game.tick(edit self) {
   require not @is_evening()
+
+  // The clerk hears from the glasses as they stand on this tick, and from nothing else.
+  claim @tracker.listened_to(@glasses, old @tracker)
+
+  // No cart drives into the patch or the margin of the clerk's latest report.
+  claim @carts.size == (old @carts).size
+  claim every at, cart in old @carts {
+    @tracker.report.warning.is_heeded_by(cart.cell, @carts[at].cell)
+  }
+
+  // On the carts' turn, none inside them goes on working or waiting there.
+  claim if @today.ticks % ticks_per_cart_turn == 0 {
+    every at, cart in old @carts {
+      if @tracker.report.warning.zone.has(cart.cell) {
+        @carts[at].activity is :fleeing | :frightened
+      }
+    }
+  }
+
+  // A cart that was outside them isn't surprised, and doesn't count as a surprise or a spill.
+  claim every at, cart in old @carts {
+    if not (old @tracker).report.warning.zone.has(cart.cell) and cart.activity is not :frightened {
+      @carts[at].activity is not :frightened
+    }
+  }
+
+  claim @surprises - old @surprises <= (old self).carts_at_risk()
+  claim @hay.spilled - old @hay.spilled <= @surprises - old @surprises
 
   @today.ticks += 1
   for sill in Sill.all {
@@ -130,6 +166,10 @@ pub fn Game.tick(edit self) {
 }
 
 fn Game.follow_giant(edit self) {
+  claim @tracker.listened_to(@glasses, old @tracker)
+  claim @surprises - old @surprises <= (old self).carts_at_risk()
+  claim @hay.spilled - old @hay.spilled <= @surprises - old @surprises
+
   // A cart outside the clerk's patch and its margin is never surprised.
   claim @carts.size == (old @carts).size
   claim every at, cart in old @carts {

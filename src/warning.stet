@@ -29,6 +29,11 @@ pub fn Warning.risk(self, cell: Cell) -> Risk {
   if @patch.has(cell) { :patch } else if @zone.has(cell) { :margin } else { :clear }
 }
 
+// Whether a move goes into neither the patch nor the margin from somewhere safer.
+pub spec fn Warning.is_heeded_by(self, from: Cell, to: Cell) -> Bool {
+  (@patch.has(from) or not @patch.has(to)) and (@zone.has(from) or not @zone.has(to))
+}
+
 test "the margin is two cells deep, and stops at the valley's edge" {
   warning = Warning.around(Area.of(cell => cell == Cell { x: 1, y: 9 }))
   expect warning.zone.size() == 4 * 5
