@@ -60,7 +60,11 @@ pub fn Cart.take_turn(edit self, warning: Warning, edit hay: Hay) {
   claim if warning.zone.has(@cell) { warning.zone.has(old @cell) }
   claim if warning.zone.has(old @cell) { @activity is :fleeing | :frightened }
   claim if @activity is :frightened { old @activity is :frightened }
-  claim hay.spilled == (old hay).spilled
+
+  // Driving loses no hay, and a load is delivered only at the barn's door.
+  claim hay.spilled == (old hay).spilled and hay.flattened == (old hay).flattened
+  claim hay.raised == (old hay).raised and hay.continues(old hay)
+  claim if hay.in_barn != (old hay).in_barn { @cell.steps_to(valley.barn) == 1 }
 
   if @fright_left > 0 {
     @fright_left -= 1

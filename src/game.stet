@@ -48,6 +48,10 @@ pub type Game {
   claim every pub method except [tick] {
     (old @carts).is_prefix_of(@carts) and @tracker == old @tracker and @surprises == old @surprises
   }
+  // The count of hay is never started afresh, and only a morning's gift changes that of the
+  // glasses.
+  claim every method { @hay.continues(old @hay) }
+  claim every method except [sleep, begin_day] { @glasses.owned == (old @glasses).owned }
 
 // The same seed and the same keys at the same ticks give the same game.
 pub fn Game.new(seed: Int) -> Game {
@@ -74,6 +78,10 @@ pub fn Game.is_over(self) -> Bool { @is_evening() and @today.day.next() is none 
 // Nothing moves or dries overnight.
 pub fn Game.sleep(edit self) {
   require @is_evening()
+
+  claim @glasses.owned == (old @glasses).owned + @today.day.new_glasses
+  claim every sill: Sill { @glasses.water_at(sill) == (old @glasses).water_at(sill) }
+  claim @carrier == old @carrier
 
   @begin_day(@today.day.next() else panic("there's no morning after the last day"))
 }

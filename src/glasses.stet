@@ -20,11 +20,18 @@ pub fn Glasses.new(owned: Size) -> Glasses {
 }
 
 pub fn Glasses.receive(edit self, count: Size) {
+  claim @owned == old @owned + count
+  claim every sill: Sill { @water_at(sill) == (old self).water_at(sill) }
+
   @in_hand += count
   @owned += count
 }
 
 pub fn Glasses.water_at(self, sill: Sill) -> Water? { @water[Int(sill)] }
+
+spec fn Glasses.differs_only_at(self, sill: Sill, before: Glasses) -> Bool {
+  every other: Sill { other == sill or @water_at(other) == before.water_at(other) }
+}
 
 // The timing error of the glass on this sill, or none if nothing there can tremble.
 pub fn Glasses.error_at(self, sill: Sill) -> TimingError? {
@@ -44,7 +51,8 @@ pub fn Glasses.error_at(self, sill: Sill) -> TimingError? {
 pub fn Glasses.fill(edit self, sill: Sill) -> Bool {
   claim @owned == old @owned
   claim result == ((old self).water_at(sill) is not none or old @in_hand > 0)
-  claim if result { @water_at(sill) == full }
+  claim if result { @water_at(sill) == full } else { self == old self }
+  claim @differs_only_at(sill, old self)
 
   if @water_at(sill) is none {
     if @in_hand == 0 { return false }
@@ -59,6 +67,7 @@ pub fn Glasses.fill(edit self, sill: Sill) -> Bool {
 pub fn Glasses.fetch(edit self, sill: Sill) -> Bool {
   claim @owned == old @owned and @water_at(sill) is none
   claim result == ((old self).water_at(sill) is not none)
+  claim @differs_only_at(sill, old self)
 
   if @water_at(sill) is none { return false }
   @water[Int(sill)] = none
@@ -68,6 +77,7 @@ pub fn Glasses.fetch(edit self, sill: Sill) -> Bool {
 
 pub fn Glasses.evaporate(edit self, sill: Sill, amount: Water) {
   claim @owned == old @owned and @in_hand == old @in_hand
+  claim @differs_only_at(sill, old self)
 
   if @water_at(sill) is some(level) { @water[Int(sill)] = max(level - amount, 0) }
 }

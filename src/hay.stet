@@ -15,6 +15,19 @@ pub type Hay {
 }
   // No hay appears or vanishes.
   claim @raised == @stacks.size + @loaded.size + @in_barn + @flattened + @spilled
+  // Nothing is taken off the books, and only raising a stack adds to them.
+  claim every method { @continues(old self) }
+  claim every method except [raise] { @raised == old @raised }
+  // Hay reaches the barn only from a cart.
+  claim every method except [unload] { @in_barn == old @in_barn }
+
+// Whether all the hay that was counted `before` is still counted.
+pub spec fn Hay.continues(self, before: Hay) -> Bool {
+  @raised >= before.raised
+    and @in_barn >= before.in_barn
+    and @flattened >= before.flattened
+    and @spilled >= before.spilled
+}
 
 pub fn Hay.new() -> Hay { Hay {} }
 
@@ -40,6 +53,9 @@ pub fn Hay.load(edit self, farm: Farm, cell: Cell) {
 }
 
 pub fn Hay.unload(edit self, farm: Farm) {
+  claim @in_barn == old @in_barn + if (old @loaded).has(farm) { 1 } else { 0 }
+  claim not @loaded.has(farm) and @stacks == old @stacks
+
   if not @loaded.has(farm) { return }
   @loaded.swap_remove(farm)
   @in_barn += 1
