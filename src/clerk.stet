@@ -55,3 +55,22 @@ pub fn Report.new(take recorded: List<Tremor>) -> Report {
   warning = Warning.around(locate(recorded))
   Report { tremors: recorded, warning }
 }
+
+// The tremors as the player reads them. Times are counted from the first tremor, since the clerk
+// has no other moment to count from.
+pub fn Report.notes(self) -> List<Tremor> {
+  claim result.size == @tremors.size
+  claim every at in 1..result.size { result[at - 1].time <= result[at].time }
+
+  // The notes allow the same footsteps as the records do, so the patch can be checked from them.
+  claim if @tremors.map(tremor => tremor.time).min() is some(first) {
+    every cell: Cell {
+      every moment: Millis {
+        explains(cell, moment - first, result) == explains(cell, moment, @tremors)
+      }
+    }
+  }
+
+  in_order = @tremors.sorted_by(tremor => tremor.time)
+  in_order.map(tremor => Tremor { ..tremor, time: tremor.time - in_order[0].time })
+}

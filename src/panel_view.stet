@@ -87,15 +87,14 @@ pub fn gauge(amount: Int, total: Int, width: Int) -> Text {
   "━".repeat(filled) + "┄".repeat(width - filled)
 }
 
-// Times are counted from the first tremor, since the clerk has no other moment to count from.
 fn draw_notes(edit frame: Frame, top: Int, report: Report) {
   write(edit frame, 0, top, "CLERK'S NOTES", :strong)
-  in_order = report.tremors.sorted_by(tremor => tremor.time)
-  if in_order.is_empty() { write(edit frame, 0, top + 1, "No tremors.", :faint) }
-  for at, tremor in in_order {
+  notes = report.notes()
+  if notes.is_empty() { write(edit frame, 0, top + 1, "No tremors.", :faint) }
+  for at, tremor in notes {
     sill = Sill.all.first_where(sill => sill.cell == tremor.place)
       else panic("glasses stand only on sills")
-    delay = "+{tremor.time - in_order[0].time}".pad_start(5)
+    delay = "+{tremor.time}".pad_start(5)
     line = "{sill.key} {sill.title.pad_end(8)}{delay} ±{tremor.error} ms"
     write(edit frame, 0, top + 1 + at, line, :plain)
   }
@@ -107,7 +106,7 @@ fn draw_notes(edit frame: Frame, top: Int, report: Report) {
     "Patch of {size.with_noun("cell", "cells")}"
   }
 
-  write(edit frame, 0, top + 1 + max(in_order.size, 1), verdict, :notice)
+  write(edit frame, 0, top + 1 + max(notes.size, 1), verdict, :notice)
 }
 
 fn draw_errands(edit frame: Frame, top: Int, player: Carrier) {

@@ -1,33 +1,5 @@
-// A Session runs the view with no terminal.
+import ./player { Player }
 import ./valley
-
-type Player { state: App, session: ui.Session }
-
-// A player who has read the opening page.
-fn Player.new(size: (Int, Int) = (80, 24)) -> Player {
-  var player = Player { state: App.new(1), session: ui.Session.new(size) }
-  _ = player.look()
-  player.press("\r")
-  player
-}
-
-fn Player.look(edit self) -> Frame {
-  @session.render((edit provider) => with ui.View = edit provider { show(edit @state) })
-}
-
-fn Player.sees(edit self, text: Str) -> Bool { @look().text().contains(text) }
-
-fn Player.press(edit self, keys: Str) {
-  @session.send_keys(keys)
-  _ = @look()
-}
-
-fn Player.wait(edit self, time: Duration) {
-  for _ in 0..time.ms() / tick.ms() {
-    @session.advance(tick)
-    _ = @look()
-  }
-}
 
 // The color behind each cell of the map.
 fn Player.backgrounds(edit self) -> List<tui.Color> {
@@ -222,8 +194,8 @@ test "whatever is played, carts keep out of the zone and the giant stays in it" 
   moves: Moves,
 ) {
   set_time_limit(120s)
-  var player = Player { state: App.new(seed), session: ui.Session.new((80, 24)) }
-  player.press("\rabc ")
+  var player = Player.new(seed: seed)
+  player.press("abc ")
   for move in moves {
     match move {
       :fill(sill) => player.press("{sill.key}")

@@ -1,0 +1,92 @@
+import ./player { Screen, watch_week }
+import ./tremors { Tremor }
+import ./valley { Cell }
+
+// One line of the clerk's notes, as it's read from the screen.
+data Note { sill: Sill, delay: Int, error: Int }
+
+fn read_note(line: Str) -> Note? {
+  [key, title, delay, error, "ms"] = line.words().list() else return none
+  Note {
+    sill: try Sill.all.first_where(sill => "{sill.key}" == key and sill.title == title),
+    delay: try (try delay.strip_prefix("+")).to_int(),
+    error: try (try error.strip_prefix("±")).to_int(),
+  }
+}
+
+fn read_notes(screen: Screen) -> List<Note> {
+  screen.section("CLERK'S NOTES").filter_map(line => read_note(line))
+}
+
+test "the widest note fits the panel, and tied notes are both shown" {
+  report = Report.new([
+    Tremor { place: Sill.kestrel.cell, time: 6065, error: 140 },
+    Tremor { place: Sill.gorse.cell, time: 5000, error: 70 },
+    Tremor { place: Sill.juniper.cell, time: 5700, error: 70 },
+    Tremor { place: Sill.smithy.cell, time: 5700, error: 140 },
+  ])
+
+  var frame = inks.blank_page(columns, 5)
+  draw_notes(edit frame, 0, report)
+  expect frame.text().lines().map(line => line.trim_end()) == [
+    "CLERK'S NOTES",
+    "g Gorse      +0 ±70 ms",
+    "j Juniper  +700 ±70 ms",
+    "d Smithy   +700 ±140 ms",
+    "k Kestrel +1065 ±140 ms",
+  ]
+}
+
+test "the notes give each recorded tremor's sill, delay and error, and the size of the patch" {
+  set_time_limit(120s)
+  var counts = Set<Int>(), errors = Set<Int>()
+  watch_week(1, (state, screen) => {
+    report = state.game.tracker.report
+    notes = read_notes(screen)
+    first = report.tremors.map(tremor => tremor.time).min() else 0
+    expect notes.size == report.tremors.size and notes.map(note => note.delay).is_sorted()
+    expect report.tremors.all(tremor => {
+      notes.any(note => {
+        note.sill.cell == tremor.place
+          and note.delay == tremor.time - first
+          and note.error == tremor.error
+      })
+    })
+
+    lines = screen.section("CLERK'S NOTES")
+    expect (lines[1] == "No tremors.") == notes.is_empty() and lines.size == 2 + max(notes.size, 1)
+    expect lines[lines.size - 1]
+      == match valley.all_cells.count(cell => report.warning.patch.has(cell)) {
+        1 => "Patch of 1 cell"
+        532 => "Could be anywhere!"
+        size => "Patch of {size} cells"
+      }
+
+    counts.add(notes.size)
+    errors.extend(notes.map(note => note.error))
+  })
+
+  // The week has to have shown every kind of note.
+  expect counts == Set.of([0, 1, 2, 3, 4, 5]) and errors == Set.of([70, 140])
+}
+
+// What a player could do on paper: see that each two notes agree on when the foot landed.
+fn fits_notes(cell: Cell, notes: [Note]) -> Bool {
+  landings = notes.map(note => {
+    (across, down) = (F64(cell.x - note.sill.cell.x), F64(cell.y - note.sill.cell.y))
+    travel =
+      (40.0 * (across * across + down * down).sqrt()).floor().to_int() else panic("it's small")
+    (note.delay - travel, note.error)
+  })
+
+  landings.all(((a, a_error)) => landings.all(((b, b_error)) => a - b <= a_error + b_error))
+}
+
+test "a player who works from the notes gets just the cells that the map highlights" {
+  set_time_limit(120s)
+  watch_week(2, (_, screen) => {
+    notes = read_notes(screen)
+    expect valley.all_cells.filter(cell => screen.paper(cell) == :numbered(inks.Paper.patch.color))
+      == valley.all_cells.filter(cell => fits_notes(cell, notes))
+  })
+}

@@ -1,0 +1,88 @@
+// A player for the tests of the screen. A Session runs the view with no terminal.
+import extra/term_ui as ui
+import extra/tui { Frame }
+import ./app { App }
+import ./tracking
+import ./valley { Cell, Sill }
+import ./view
+
+const tick = Duration.from_ms(tracking.tick_millis)
+
+pub data Player { state: App, session: ui.Session }
+
+// A player who has read the opening page.
+pub fn Player.new(size: (Int, Int) = (80, 24), seed: Int = 1) -> Player {
+  var player = Player { state: App.new(seed), session: ui.Session.new(size) }
+  _ = player.look()
+  player.press("\r")
+  player
+}
+
+pub fn Player.look(edit self) -> Frame {
+  @session.render((edit provider) => with ui.View = edit provider { view.show(edit @state) })
+}
+
+pub fn Player.sees(edit self, text: Str) -> Bool { @look().text().contains(text) }
+
+pub fn Player.press(edit self, keys: Str) {
+  @session.send_keys(keys)
+  _ = @look()
+}
+
+pub fn Player.wait(edit self, time: Duration) {
+  for _ in 0..time.ms() / tick.ms() {
+    @session.advance(tick)
+    _ = @look()
+  }
+}
+
+// Plays a week, and shows `check` the screen every few seconds of each day. Every glass is moved
+// each morning and is then left alone, so some run low and some dry up.
+pub fn watch_week(seed: Int, check: fn(App, Screen)) {
+  var player = Player.new(seed: seed)
+  for day in 0..7 {
+    game = copy player.state.game
+    built = Sill.all.filter(sill => game.is_built(sill))
+    for sill in built { player.press("{sill.key.upper_ascii()}") }
+    for at in 0..game.glasses.owned { player.press("{built[(day + at) % built.size].key}") }
+    player.press(" ")
+    while player.state.is_running() {
+      if player.state.game.today.ticks % 61 == 0 {
+        screen = player.screen()
+        check(player.state, screen)
+      }
+
+      player.state.tick()
+    }
+
+    player.press("\r")
+  }
+}
+
+// One column of one row.
+pub data Glyph { char: Char, style: tui.Style }
+
+pub data Screen { rows: List<List<Glyph>> }
+
+pub fn Player.screen(edit self) -> Screen {
+  rows = @look().runs().map(runs => {
+    runs.flat_map(run => run.text.char_list().map(char => Glyph { char, style: run.style }))
+  })
+
+  Screen { rows }
+}
+
+fn text_of(glyphs: [Glyph]) -> Text { glyphs.map(glyph => "{glyph.char}").join("") }
+
+// The panel's lines from the one that starts with `title` to the next blank line.
+pub fn Screen.section(self, title: Str) -> List<Text> {
+  lines = @rows[1..20].map(row => "{text_of(row[57..]).trim_end()}")
+  top = lines.find_where(line => line.starts_with(title)) else panic("there's no {title}")
+  size = lines[top..].find_where(line => line.is_empty()) else lines.size - top
+  copy lines[top..top + size]
+}
+
+// The color behind a cell of the map.
+pub fn Screen.paper(self, cell: Cell) -> tui.Color {
+  @rows[1 + cell.y][2 * cell.x].style.background
+}
