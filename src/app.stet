@@ -28,7 +28,9 @@ pub type App {
   pub readonly has_quit: Bool = false,
 }
 
-pub fn App.new(seed: Int) -> App { App { seed, game: Game.new(seed), interruption: :help } }
+pub fn App.new(seed: Int) -> App { App.of(seed, Game.new(seed)) }
+
+pub fn App.of(seed: Int, take game: Game) -> App { App { seed, game, interruption: :help } }
 
 pub fn App.is_running(self) -> Bool { @stage is :working and @interruption is none }
 

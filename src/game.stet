@@ -25,8 +25,6 @@ pub data Today {
   day: Day,
   ticks: Size = 0,
   sunny_sills: List<Sill> = [],
-  // The giant's footprints, which the player sees only when the day is over.
-  trail: List<Cell> = [],
   tally_at_dawn: Tally = Tally {},
 }
 
@@ -41,6 +39,8 @@ pub type Game {
   pub readonly carrier: Carrier = Carrier.new(),
   pub readonly glasses: Glasses = Glasses.new(0),
   pub readonly tracker: Tracker,
+  // Where the giant has stepped today. It's private so that no screen can show it by day.
+  trail: List<Cell> = [],
   surprises: Size = 0,
   false_alarms: Size = 0,
 }
@@ -69,11 +69,19 @@ fn Game.begin_day(edit self, day: Day) {
   built = Sill.all.filter(sill => @is_built(sill))
   sunny_sills = @rng.sample(built, built.size / 3)
   @today = Today { day, sunny_sills, tally_at_dawn: @tally() }
+  @trail.clear()
 }
 
 pub fn Game.is_evening(self) -> Bool { @today.ticks >= week.ticks_per_day }
 
 pub fn Game.is_over(self) -> Bool { @is_evening() and @today.day.next() is none }
+
+// The giant's footprints, oldest first, which the fog hides until evening.
+pub fn Game.footprints(self) -> List<Cell> {
+  claim if @today.ticks < week.ticks_per_day { result.is_empty() } else { result == @trail }
+
+  if @is_evening() { @trail } else { [] }
+}
 
 // Nothing moves or dries overnight.
 pub fn Game.sleep(edit self) {
@@ -188,7 +196,7 @@ fn Game.follow_giant(edit self) {
     :quiet => {}
     :reported(foot) => @false_alarms += @count_false_alarms(foot)
     :landed(foot) => {
-      @today.trail.push(foot)
+      @trail.push(foot)
       @hay.flatten(foot)
       for edit cart in @carts {
         if cart.feel_footstep(foot, edit @hay) { @surprises += 1 }

@@ -1,5 +1,7 @@
+import ./app { App }
 import ./map_view
 import ./panel_view
+import ./player { Player, Screen }
 
 fn Game.run(edit self, time: Duration) {
   for _ in 0..time.ms() / tracking.tick_millis { @tick() }
@@ -24,7 +26,7 @@ test "the map and the panel give no hint of the giant beyond the clerk's report"
   there.tracker = Tracker.new(Cell { x: 19, y: 12 }, random.new(1))
   here.run(4s)
   there.run(4s)
-  expect here.today.trail.size == 2 and here.today.trail != there.today.trail
+  expect here.trail.size == 2 and here.trail != there.trail
   expect map_view.draw_patch(here).runs() == map_view.draw_patch(there).runs()
   expect panel_view.draw(here).runs() == panel_view.draw(there).runs()
 }
@@ -33,6 +35,78 @@ fn with_glasses_on(sills: [Sill]) -> Game {
   var game = Game.new(1)
   for sill in sills { _ = game.glasses.fill(sill) }
   game
+}
+
+fn with_giant_at(start: Cell, sills: [Sill], seed: Int) -> Game {
+  var game = with_glasses_on(sills)
+  game.tracker = Tracker.new(start, random.new(seed))
+  game
+}
+
+// The morning, the working day, a pause, the survey, the help and the question before quitting.
+fn daytime_screens(game: Game) -> List<Screen> {
+  var player = Player.of(App.of(1, game)), screens = List<Screen>()
+  for keys in ["", " ", " ", "\t", "?", " \tq"] {
+    player.press(keys)
+    screens.push(player.screen())
+  }
+
+  screens
+}
+
+test "two giants who make the same tremors look the same on every daytime screen" {
+  // Their first steps are mirror images in the line through the two glasses.
+  var west = with_giant_at(Cell { x: 2, y: 6 }, [:bakery, :smithy], 1)
+  var east = with_giant_at(Cell { x: 18, y: 6 }, [:bakery, :smithy], 1)
+  for _ in 0..11 {
+    west.run(250ms)
+    east.run(250ms)
+    expect daytime_screens(west) == daytime_screens(east)
+  }
+
+  expect west.trail == [Cell { x: 3, y: 7 }] and east.trail == [Cell { x: 19, y: 7 }]
+  expect west.tracker.report.tremors.size == 2
+}
+
+test "by day the giant shows only through the hay, the carts and the false alarms" {
+  var here = with_giant_at(Cell { x: 8, y: 6 }, [], 1)
+  var there = with_giant_at(Cell { x: 19, y: 12 }, [], 2)
+  for _ in 0..2 {
+    while not here.is_evening() {
+      (there.hay, there.carts, there.false_alarms) = (here.hay, here.carts, here.false_alarms)
+      if here.today.ticks % 109 == 0 { expect daytime_screens(here) == daytime_screens(there) }
+      here.tick()
+      there.tick()
+    }
+
+    // Both mornings have to draw the same sunny sills, whatever the mowers drew before them.
+    there.rng = here.rng
+    expect here.footprints() != there.footprints()
+    here.sleep()
+    there.sleep()
+  }
+}
+
+data Order { errand: Errand, then_ticks: u8 }
+type Orders = List<Order> where it.size <= 25
+
+test "whatever is ordered, the giant stays in the zone, and each load is on a cart" (
+  seed: Int,
+  orders: Orders,
+) {
+  set_time_limit(120s)
+  var game = Game.new(seed)
+  for sill in [Sill.bakery, :chapel, :inn] { game.order(:fill(sill)) }
+  for order in orders {
+    game.order(order.errand) catch _ {}
+    for _ in 0..2 * Int(order.then_ticks) {
+      if game.is_over() { return }
+      if game.is_evening() { game.sleep() }
+      game.tick()
+      if game.trail.last() is some(foot) { expect game.tracker.report.warning.zone.has(foot) }
+      expect game.hay.loaded.all(farm => game.farms().has(farm))
+    }
+  }
 }
 
 test "with no glasses the carts stay where they are, and no hay comes in" {
@@ -68,7 +142,7 @@ test "each morning brings a farm, and some bring a glass, until Sunday evening" 
   var game = Game.new(1), mornings = List<(Int, Int)>()
   loop {
     mornings.push((game.carts.size, game.glasses.owned))
-    expect game.today.trail.is_empty() and game.tally().since(game.today.tally_at_dawn) == Tally {}
+    expect game.trail.is_empty() and game.tally().since(game.today.tally_at_dawn) == Tally {}
     game.today.ticks = week.ticks_per_day - 40
     game.run(2s)
     expect game.is_evening()

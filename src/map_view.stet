@@ -111,10 +111,11 @@ pub fn draw_survey(game: Game, survey: Survey) -> Frame {
 
 // When the fog lifts in the evening, the giant's footprints take the place of the patch.
 pub fn draw_trail(game: Game) -> Frame {
+  trail = game.footprints()
   var tiles = scenery(game)
-  for foot in game.today.trail { tiles[foot.index()] = footprint_tile }
-  if game.today.trail.last() is some(foot) { tiles[foot.index()] = giant_tile }
-  paint(tiles, cell => Shading { paper: if game.today.trail.has(cell) { :trail } else { :fog } })
+  for foot in trail { tiles[foot.index()] = footprint_tile }
+  if trail.last() is some(foot) { tiles[foot.index()] = giant_tile }
+  paint(tiles, cell => Shading { paper: if trail.has(cell) { :trail } else { :fog } })
 }
 
 pub fn draw_patch(game: Game) -> Frame {

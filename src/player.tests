@@ -12,7 +12,11 @@ pub data Player { state: App, session: ui.Session }
 
 // A player who has read the opening page.
 pub fn Player.new(size: (Int, Int) = (80, 24), seed: Int = 1) -> Player {
-  var player = Player { state: App.new(seed), session: ui.Session.new(size) }
+  Player.of(App.new(seed), size)
+}
+
+pub fn Player.of(take state: App, size: (Int, Int) = (80, 24)) -> Player {
+  var player = Player { state, session: ui.Session.new(size) }
   _ = player.look()
   player.press("\r")
   player
@@ -36,8 +40,8 @@ pub fn Player.wait(edit self, time: Duration) {
   }
 }
 
-// Plays a week, and shows `check` the screen every few seconds of each day. Every glass is moved
-// each morning and is then left alone, so some run low and some dry up.
+// Plays a week, and shows `check` the screen every three seconds, and whenever a cart is surprised.
+// Every glass is moved each morning and is then left alone, so some run low and some dry up.
 pub fn watch_week(seed: Int, check: fn(App, Screen)) {
   var player = Player.new(seed: seed)
   for day in 0..7 {
@@ -47,12 +51,13 @@ pub fn watch_week(seed: Int, check: fn(App, Screen)) {
     for at in 0..game.glasses.owned { player.press("{built[(day + at) % built.size].key}") }
     player.press(" ")
     while player.state.is_running() {
-      if player.state.game.today.ticks % 61 == 0 {
+      surprises = player.state.game.tally().surprises
+      player.state.tick()
+      if player.state.game.today.ticks % 61 == 1
+          or player.state.game.tally().surprises > surprises {
         screen = player.screen()
         check(player.state, screen)
       }
-
-      player.state.tick()
     }
 
     player.press("\r")
@@ -85,4 +90,21 @@ pub fn Screen.section(self, title: Str) -> List<Text> {
 // The color behind a cell of the map.
 pub fn Screen.paper(self, cell: Cell) -> tui.Color {
   @rows[1 + cell.y][2 * cell.x].style.background
+}
+
+// The two characters of a cell of the map, which are all that a terminal without colors shows.
+pub fn Screen.mark(self, cell: Cell) -> Text { text_of(@rows[1 + cell.y][2 * cell.x..][..2]) }
+
+pub fn Screen.line(self, row: Int) -> Text { text_of(@rows[row]) }
+
+// The mark that the legend gives this meaning, and the color behind it.
+pub fn Screen.legend(self, meaning: Str) -> (Text, tui.Color) {
+  row = @rows[20]
+  for at in 0..row.size - 3 {
+    if text_of(row[at + 3..]).starts_with(meaning) {
+      return (text_of(row[at..at + 2]), row[at].style.background)
+    }
+  }
+
+  panic("the legend has no {meaning}")
 }

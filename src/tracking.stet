@@ -31,6 +31,8 @@ pub type Tracker {
   claim if @shaking is some(shaking) { explains(@giant.cell, shaking.started, shaking.recorded) }
   // Once a footstep has been timed, the giant is in the patch.
   claim if @shaking is none { @report.warning.patch.has(@giant.cell) }
+  // Until then he's in the margin at worst.
+  claim @report.warning.zone.has(@giant.cell)
   // Only the sills that the shaking has passed have a tremor, so none can get a second.
   claim if @shaking is some(shaking) {
     every tremor in shaking.recorded {

@@ -171,7 +171,6 @@ test "quitting a week that's under way takes two q's in a row" {
 type Move = fill(valley.Sill) | fetch(valley.Sill) | space | tab | undo | enter | help | wait(u8)
 type Moves = List<Move> where it.size <= 25
 
-// Checks the game as it's really put together, which the claims on its parts don't.
 fn Player.tick_and_check(edit self) {
   before = copy @state.game
   @state.tick()
@@ -185,14 +184,9 @@ fn Player.tick_and_check(edit self) {
   if game.tally().surprises > before.tally().surprises {
     expect before.carts.any(cart => before.tracker.report.warning.zone.has(cart.cell))
   }
-
-  if game.today.trail.last() is some(foot) { expect warning.zone.has(foot) }
 }
 
-test "whatever is played, carts keep out of the zone and the giant stays in it" (
-  seed: Int,
-  moves: Moves,
-) {
+test "whatever is played, carts keep out of the zone" (seed: Int, moves: Moves) {
   set_time_limit(120s)
   var player = Player.new(seed: seed)
   player.press("abc ")

@@ -1,0 +1,117 @@
+// These tests compare the map, cell by cell, with what the legend and README.md say that it means.
+import ./player { Player, watch_week }
+
+fn cart_mark(cart: carts.Cart, game: Game) -> Text {
+  match cart.activity {
+    :working => if game.hay.loaded.has(cart.farm) { "o▲" } else { "o=" }
+    :waiting => "o?"
+    :fleeing => "o!"
+    :frightened => "*!"
+  }
+}
+
+fn sill_mark(sill: Sill, game: Game) -> Text {
+  water = game.glasses.water_at(sill) else return "⌂{sill.key}"
+  if game.tracker.is_trembling(sill) { return "≈{sill.key}" }
+  if water == 0 { return "×{sill.key}" }
+  "{"▁▂▃▄▅▆▇".char_list()[(water - 1) * 7 / 1200]}{sill.key}"
+}
+
+// The uppermost thing that stands on a cell.
+fn thing_on(cell: Cell, game: Game) -> Text? {
+  if cell == game.carrier.cell { return "@ " }
+  if game.carts.last_where(cart => cart.cell == cell) is some(cart) { return cart_mark(cart, game) }
+  if game.hay.stacks.has(cell) { return "▲ " }
+  if game.hay.ruins.has(cell) { return "__" }
+  if game.carts.any(cart => cart.farm.field().has(cell)) { return ",," }
+  if cell == valley.barn { return "▟▙" }
+  if cell == valley.well { return "()" }
+  sill_mark(try Sill.all.first_where(sill => sill.cell == cell and game.is_built(sill)), game)
+}
+
+fn expected_mark(cell: Cell, game: Game, pattern: Str?) -> Text {
+  if thing_on(cell, game) is some(mark) { return mark }
+  ground = match cell.ground() {
+    :meadow => return pattern else "· "
+    :pond => '~'
+    :woods | :building => '♣'
+  }
+
+  "{ground}{pattern.map(text => text.char_list()[1]) else ground}"
+}
+
+test "the map shows the patch, a margin two cells deep, and all that stands in the valley" {
+  set_time_limit(120s)
+  var seen = Set<Text>()
+  watch_week(4, (state, screen) => {
+    (patch_mark, patch_paper) = screen.legend("patch")
+    (margin_mark, margin_paper) = screen.legend("margin")
+    (_, fog) = screen.legend("cart")
+    expect (patch_mark, margin_mark) == ("▒▒", "░░")
+    expect Set.of([patch_paper, margin_paper, fog]).size == 3
+
+    patch = state.game.tracker.report.warning.patch.cells()
+    for cell in valley.all_cells {
+      (pattern, paper): (Str?, tui.Color) = if patch.has(cell) {
+        ("▒▒", patch_paper)
+      } else if patch.any(
+        other => (other.x - cell.x).abs() <= 2 and (other.y - cell.y).abs() <= 2
+      ) {
+        ("░░", margin_paper)
+      } else {
+        (none, fog)
+      }
+
+      expect screen.paper(cell) == paper
+      expect screen.mark(cell) == expected_mark(cell, state.game, pattern)
+      seen.add(screen.mark(cell))
+    }
+
+    expect screen.rows.all(row => row.all(glyph => glyph.style.color != glyph.style.background))
+  })
+
+  for mark in ["▒▒", "░░", "· ", "♣▒", "~░", "__", "o=", "o▲", "o?", "o!", "*!", "≈b", "×b"] {
+    expect seen.has(mark)
+  }
+}
+
+test "the survey's map shows each cell's grade for the planned glasses, as its key says" {
+  var player = Player.new()
+  player.press("abcAd\t")
+  var planned = glasses.Glasses.new(3)
+  for sill in [Sill.chapel, :inn, :smithy] { _ = planned.fill(sill) }
+
+  survey = Survey.new(planned)
+  screen = player.screen()
+  expect screen.section("SURVEY")[3..]
+    == ["++ up to 20 cells", "+  up to 40 cells", "-  up to 100 cells", "   more than that"]
+
+  keys = screen.rows[11..15].map(row => row[57].style.background)
+  expect Set.of(keys).size == 4
+  for cell in valley.all_cells {
+    at = Int(survey.grade(cell))
+    expect screen.paper(cell) == keys[at]
+    expect screen.mark(cell) == expected_mark(cell, player.state.game, ["++", "+ ", "- ", "  "][at])
+  }
+}
+
+test "the evening's map shows every footprint of the day, and the giant on the last" {
+  var player = Player.new()
+  player.press("abc ")
+  while player.state.is_running() { player.state.tick() }
+  feet = player.state.game.footprints()
+  screen = player.screen()
+  expect feet.size >= 30
+  expect screen.legend("footprint").0 == "●:" and screen.legend("giant").0 == "Zz"
+  for cell in valley.all_cells {
+    expect (screen.paper(cell) == screen.legend("footprint").1) == feet.has(cell)
+    expect screen.mark(cell)
+      == if cell == feet.last() {
+        "Zz"
+      } else if feet.has(cell) {
+        "●:"
+      } else {
+        expected_mark(cell, player.state.game, none)
+      }
+  }
+}
