@@ -65,3 +65,16 @@ test "whatever is ordered or dropped on the way, the glasses end up as planned" 
   _ = round.finish()
   expect round.glasses == planned
 }
+
+test "the jug fills three glasses, and is filled only at the well" {
+  var round = Round { glasses: Glasses.new(4) }, levels: List<Int> = [3]
+  for sill in [Sill.larch, :elm, :fern, :gorse] { round.order(:fill(sill)) }
+  while not round.carrier.errands.is_empty() {
+    (jug, cell) = (round.carrier.jug, round.carrier.cell)
+    round.carrier.take_turn(edit round.glasses)
+    if round.carrier.jug > jug { expect cell.steps_to(valley.well) == 1 }
+    if round.carrier.jug != jug { levels.push(round.carrier.jug) }
+  }
+
+  expect levels == [3, 2, 1, 0, 3, 2]
+}

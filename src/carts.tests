@@ -67,3 +67,20 @@ test "a footstep beside a cart spills its load, and stops it for a while" {
   cart.drive(1, calm, edit hay)
   expect hay.loaded.has(:larch)
 }
+
+test "a cart that's still frightened isn't surprised again" {
+  var cart = Cart.new(:larch), hay = full_field(:larch)
+  expect cart.feel_footstep(cart.cell, edit hay)
+  cart.drive(fright_turns - 1, warning_at([]), edit hay)
+  expect not cart.feel_footstep(cart.cell, edit hay)
+  cart.drive(1, warning_at([]), edit hay)
+  expect cart.feel_footstep(cart.cell, edit hay)
+}
+
+test "a cart leaves the other farms' hay alone" {
+  farm = each(Farm.all)
+  var cart = Cart.new(farm), hay = Hay.new()
+  for cell in valley.all_cells { hay.raise(cell) }
+  cart.drive(300, warning_at([]), edit hay)
+  expect valley.all_cells.filter(cell => not hay.stacks.has(cell)) == farm.field()
+}

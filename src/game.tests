@@ -203,3 +203,62 @@ test "it takes spreading the glasses out to fill the barn" {
   expect huddled.delivered < week.winter_needs <= spread.delivered
   expect spread.false_alarms < huddled.false_alarms * 2 / 3
 }
+
+test "a day lasts a minute, and a third of its sills are sunny" (seed: Int) {
+  var game = Game.new(seed)
+  sunny = Sill.all.filter(sill => game.is_sunny(sill))
+  expect sunny.size == 2 and sunny.all(sill => game.is_built(sill))
+  game.run(59950ms)
+  expect not game.is_evening()
+  game.run(50ms)
+  expect game.is_evening()
+}
+
+test "each field gains a stack every 4 seconds, until it has six" {
+  var game = with_giant_at(Cell { x: 14, y: 18 }, [], 1)
+  for stacks in [3, 4, 5, 6] {
+    game.run(3950ms)
+    expect game.hay.flattened == 0 and game.hay.raised == 2 * stacks
+    expect game.farms().all(farm => farm.field().count(plot => game.hay.stacks.has(plot)) == stacks)
+    game.run(50ms)
+  }
+
+  expect game.hay.raised == 12 + game.hay.flattened
+}
+
+test "a cart beside a footstep is counted once, spills its load and stops for 2.5 seconds" {
+  var game = Game.new(1)
+  cart = game.carts[0]
+  game.hay.raise(cart.cell)
+  game.hay.load(cart.farm, cart.cell)
+
+  // Wherever he steps from the cart's own cell, he's beside it.
+  game.tracker = Tracker.new(cart.cell, random.new(1))
+  game.run(1400ms)
+  expect game.tally().surprises == 1 and game.tally().spilled == 1 and game.hay.loaded.is_empty()
+
+  game.tracker = Tracker.new(valley.well, random.new(1))
+  game.run(2500ms)
+  expect game.carts[0].activity is :frightened and game.tally().surprises == 1
+  game.run(250ms)
+  expect game.carts[0].activity is not :frightened
+}
+
+test "with no glasses, each footstep far from the farms is a false alarm for every cart" {
+  var game = with_giant_at(Cell { x: 14, y: 18 }, [], 1)
+  game.run(1400ms)
+  expect game.trail.size == 1 and game.tally().false_alarms == 0
+  game.run(1s)
+  expect game.trail.size == 1 and game.tally().false_alarms == 2
+}
+
+test "the player takes a step every 150 ms" {
+  var game = Game.new(1)
+
+  // It takes two steps to get there, and a third turn to pour.
+  game.order(:fill(:smithy))
+  game.run(400ms)
+  expect game.glasses.water_at(:smithy) is none
+  game.run(50ms)
+  expect game.glasses.water_at(:smithy) == glasses.full
+}

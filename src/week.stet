@@ -49,4 +49,13 @@ pub fn Tally.since(self, before: Tally) -> Tally {
 
 test "the verdict turns on the last load" {
   expect verdict(319).starts_with("Not quite") and verdict(320).starts_with("There's hay")
+  expect verdict(239).starts_with("A thin") and verdict(240).starts_with("Not quite")
+  expect verdict(359).starts_with("There's hay") and verdict(360).starts_with("The barn doors")
+}
+
+test "a day's tally is what has been added since dawn" {
+  dawn = Tally { delivered: 1, flattened: 2, spilled: 3, surprises: 4, false_alarms: 5 }
+  dusk = Tally { delivered: 10, flattened: 20, spilled: 30, surprises: 40, false_alarms: 50 }
+  expect dusk.since(dawn)
+    == Tally { delivered: 9, flattened: 18, spilled: 27, surprises: 36, false_alarms: 45 }
 }
