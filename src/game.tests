@@ -226,16 +226,19 @@ test "each field gains a stack every 4 seconds, until it has six" {
   expect game.hay.raised == 12 + game.hay.flattened
 }
 
-test "a cart beside a footstep is counted once, spills its load and stops for 2.5 seconds" {
+test "a cart beside a footstep is counted once, spills any load and stops for 2.5 seconds" {
   var game = Game.new(1)
   cart = game.carts[0]
+  loads = each(0, 1)
   game.hay.raise(cart.cell)
-  game.hay.load(cart.farm, cart.cell)
+  if loads == 1 { game.hay.load(cart.farm, cart.cell) }
 
   // Wherever he steps from the cart's own cell, he's beside it.
   game.tracker = Tracker.new(cart.cell, random.new(1))
   game.run(1400ms)
-  expect game.tally().surprises == 1 and game.tally().spilled == 1 and game.hay.loaded.is_empty()
+  expect game.tally().surprises == 1
+    and game.tally().spilled == loads
+    and game.hay.loaded.is_empty()
 
   game.tracker = Tracker.new(valley.well, random.new(1))
   game.run(2500ms)

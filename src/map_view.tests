@@ -75,6 +75,28 @@ test "the map shows the patch, a margin two cells deep, and all that stands in t
   }
 }
 
+test "a sill's color tells a rippling, fresh, low or dry glass, and a planned or sunny house" {
+  set_time_limit(120s)
+  var seen = Set<Ink>()
+  watch_week(4, (state, screen) => {
+    game = state.game
+    for sill in Sill.all.filter(sill => game.is_built(sill)) {
+      ink: Ink = match game.glasses.water_at(sill) {
+        none if game.carrier.errands.has(:fill(sill)) => :carrier
+        none => if game.is_sunny(sill) { :hay } else { :strong }
+        some(_) if game.tracker.is_trembling(sill) => :ripple
+        some(0) => :alarm
+        some(water) => if water <= 400 { :low_water } else { :water }
+      }
+
+      expect screen.rows[1 + sill.cell.y][2 * sill.cell.x].style.color == :numbered(ink.color)
+      seen.add(ink)
+    }
+  })
+
+  expect seen.size == 7
+}
+
 test "the survey's map shows each cell's grade for the planned glasses, as its key says" {
   var player = Player.new()
   player.press("abcAd\t")

@@ -1,4 +1,4 @@
-import ./player { Screen, watch_week }
+import ./player { Player, Screen, watch_week }
 import ./tremors { Tremor }
 import ./valley { Cell }
 
@@ -89,4 +89,67 @@ test "a player who works from the notes gets just the cells that the map highlig
     expect valley.all_cells.filter(cell => screen.paper(cell) == :numbered(inks.Paper.patch.color))
       == valley.all_cells.filter(cell => fits_notes(cell, notes))
   })
+}
+
+test "the panel lists each glass with its water, and whether it's in the sun" {
+  set_time_limit(120s)
+  watch_week(4, (state, screen) => {
+    game = state.game
+    listed = Sill.all.filter_map(sill => {
+      tenths = (try game.glasses.water_at(sill)).ceil_div(120)
+      level = if tenths == 0 { "dry" } else { "━".repeat(tenths) + "┄".repeat(10 - tenths) }
+      "{sill.key} {sill.title.pad_end(9)}{if game.is_sunny(sill) { "☼" } else { " " }} {level}"
+    })
+
+    lines = screen.section("GLASSES")
+    expect lines[0] == "GLASSES       {game.glasses.in_hand} in hand" and lines[1..] == listed
+  })
+}
+
+test "the errands and the jug are shown, in the survey too" {
+  var player = Player.new()
+  player.press(each("", "\t"))
+  expect player.screen().section("YOUR ERRANDS") == ["YOUR ERRANDS    jug ●●●", "None."]
+  player.press("a")
+  expect player.screen().section("YOUR ERRANDS")[1..] == ["Fill a Bakery"]
+  expect player.screen().section("GLASSES") == ["GLASSES       3 in hand"]
+  player.press("bcAd ")
+  while player.state.game.carrier.errands.size > 2 { player.state.tick() }
+  expect player.screen().section("YOUR ERRANDS")
+    == ["YOUR ERRANDS    jug ○○○", "Fetch a Bakery", "then d"]
+
+  while player.state.game.carrier.errands.size > 1 { player.state.tick() }
+  expect player.screen().section("YOUR ERRANDS")[1..] == ["Get water for d Smithy"]
+}
+
+fn tally_lines(title: Str, tally: Tally) -> List<Text> {
+  [
+    title,
+    "Loads brought in  " + "{tally.delivered}".pad_start(5),
+    "Stacks flattened  " + "{tally.flattened}".pad_start(5),
+    "Loads spilled     " + "{tally.spilled}".pad_start(5),
+    "Carts surprised   " + "{tally.surprises}".pad_start(5),
+    "False alarms      " + "{tally.false_alarms}".pad_start(5),
+  ]
+}
+
+test "each evening shows the day's tally and the week's" {
+  var player = Player.new(seed: 4), last_night = Tally {}
+  for _ in 0..7 {
+    player.press("abc ")
+    while player.state.is_running() { player.state.tick() }
+    tally = player.state.game.tally()
+    expect player.screen().section("TODAY") == tally_lines("TODAY", tally.since(last_night))
+    expect player.screen().section("THIS WEEK") == tally_lines("THIS WEEK", tally)
+    last_night = tally
+    player.press("\r")
+  }
+}
+
+// In a real week, two of the counts are often the same.
+test "each count of a tally is on its own line" {
+  tally = Tally { delivered: 1, flattened: 2, spilled: 3, surprises: 4, false_alarms: 5 }
+  var frame = inks.blank_page(columns, 6)
+  draw_tally(edit frame, 0, "TODAY", tally)
+  expect frame.text().lines().map(line => "{line.trim_end()}") == tally_lines("TODAY", tally)
 }

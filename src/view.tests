@@ -1,4 +1,4 @@
-import ./player { Player }
+import ./player { Player, watch_week }
 import ./valley
 
 // The color behind each cell of the map.
@@ -64,6 +64,32 @@ test "a refusal gives way after a few seconds, or at evening" {
   player.press("D")
   player.wait(50ms)
   expect player.sees("Press Enter to go to bed.")
+}
+
+test "any key ends a refusal, and a later one gets its own three seconds" {
+  var player = Player.new()
+  player.press("Dz")
+  expect not player.sees("no glass to fetch")
+  player.press(" ")
+  player.wait(2s)
+  player.press("D")
+  player.wait(2950ms)
+  expect player.sees("no glass to fetch")
+  player.wait(50ms)
+  expect not player.sees("no glass to fetch")
+}
+
+test "the header gives the day, the daylight that's left, the hay and the false alarms" {
+  set_time_limit(120s)
+  watch_week(4, (state, screen) => {
+    (today, tally) = (state.game.today, state.game.tally())
+    light = (1200 - today.ticks).ceil_div(75)
+    expect screen.line(0).words().list().join(" ")
+      == "{today.day.title} {"━".repeat(light)}{"┄".repeat(16 - light)} "
+        + "Hay in the barn {tally.delivered}/320 False alarms {tally.false_alarms}"
+
+    expect screen.line(23).starts_with("a-l fill")
+  })
 }
 
 test "the highlighted cells are the clerk's patch" {
@@ -204,4 +230,11 @@ test "whatever is played, carts keep out of the zone" (seed: Int, moves: Moves) 
   }
 
   expect player.sees("Footsteps") or player.sees("Hay in the barn")
+}
+
+test "a stray tick does nothing in the morning, during a pause or under the help" {
+  var player = Player.new()
+  player.press(each("abc", "abc  ", "abc ?"))
+  player.state.tick()
+  expect player.state.game.today.ticks == 0
 }
