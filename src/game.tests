@@ -139,9 +139,10 @@ test "a glass lasts a minute in the shade, and half that in the sun" {
 }
 
 test "each morning brings a farm, and some bring a glass, until Sunday evening" {
-  var game = Game.new(1), mornings = List<(Int, Int)>()
+  var game = Game.new(1), mornings = List<(Int, Int)>(), sunny = List<Int>()
   loop {
     mornings.push((game.carts.size, game.glasses.owned))
+    sunny.push(Sill.all.count(sill => game.is_sunny(sill)))
     expect game.trail.is_empty() and game.tally().since(game.today.tally_at_dawn) == Tally {}
     game.today.ticks = week.ticks_per_day - 40
     game.run(2s)
@@ -151,6 +152,7 @@ test "each morning brings a farm, and some bring a glass, until Sunday evening" 
   }
 
   expect mornings == [(2, 3), (3, 3), (4, 4), (5, 4), (6, 4), (7, 5), (8, 5)]
+  expect sunny == [2, 2, 2, 3, 3, 3, 4]
 }
 
 // Each sill is as far as it can be from the barn and the sills before it.
@@ -221,9 +223,21 @@ test "each field gains a stack every 4 seconds, until it has six" {
     expect game.hay.flattened == 0 and game.hay.raised == 2 * stacks
     expect game.farms().all(farm => farm.field().count(plot => game.hay.stacks.has(plot)) == stacks)
     game.run(50ms)
+    expect game.hay.raised == 2 * min(stacks + 1, 6)
   }
 
   expect game.hay.raised == 12 + game.hay.flattened
+}
+
+test "a footstep flattens only the stack under it, which is still counted once it's replaced" {
+  start = Cell { x: 10, y: 10 }
+  var game = with_giant_at(start, [], 1)
+  for cell in start.touching() { game.hay.raise(cell) }
+  game.run(1400ms)
+  foot = game.trail[0]
+  expect start.touching().filter(cell => not game.hay.stacks.has(cell)) == [foot]
+  game.hay.raise(foot)
+  expect game.tally().flattened == 1
 }
 
 test "a cart beside a footstep is counted once, spills any load and stops for 2.5 seconds" {

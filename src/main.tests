@@ -2,6 +2,9 @@
 import sockets { FakeSignals }
 import system { FakeEnv, FakeLog, FakeStdin, FakeStdout }
 import unix { FakeTerminal }
+import extra/tui
+import ./game { Game }
+import ./valley { Sill }
 
 with Env = FakeEnv.new(),
   Log = FakeLog.new(),
@@ -39,4 +42,20 @@ test "it says so if there's no terminal" {
 test "a seed has to be a number" {
   Env.arguments = ["--seed", "giant"]
   expect main() == 2 and Terminal.mode is :normal
+}
+
+test "a seed chooses the farms" {
+  run_as_written()
+  seed = each(1, 5, 6)
+  Env.arguments = ["--seed", "{seed}"]
+  Stdin.after(1s, "\r")
+  Stdin.after(2s, "q")
+  expect main() == 0
+
+  // Only what has changed is redrawn, so the output is replayed until the game leaves its screen.
+  var screen = tui.Pane.new(80, 24, 0)
+  end = Stdout.out.find_bytes("\x1b[?1049l") else panic("it stayed on its screen")
+  _ = screen.push(Stdout.out[..end])
+  (shown, week) = (screen.frame(0).text(), Game.new(seed))
+  for sill in Sill.all { expect shown.contains("⌂{sill.key}") == week.is_built(sill) }
 }

@@ -12,6 +12,20 @@ test "a survey is sharp between the glasses, and worse outside them" {
   expect survey.grade(Cell { x: 4, y: 12 }) is not :sharp
 }
 
+test "a survey allows a low glass twice the error, and leaves out a dry one" {
+  var glasses = Glasses.new(4)
+  for sill in [Sill.elm, :gorse, :juniper, :larch] { _ = glasses.fill(sill) }
+  glasses.evaporate(:gorse, 800)
+  glasses.evaporate(:larch, 1200)
+
+  foot = valley.barn
+  heard = [(Sill.elm, 70), (:gorse, 140), (:juniper, 70)].map(((sill, error)) => {
+    Tremor { place: sill.cell, time: travel_time(foot, sill.cell), error }
+  })
+
+  expect patch_size(foot, glasses) == clerk.locate(heard).size()
+}
+
 test grade_of {
   20  => :sharp
   21  => :fair

@@ -184,6 +184,12 @@ test "help stops the clock, and the key that closes it does nothing else" {
   expect player.state.is_running() and player.state.game.carrier.errands.is_empty()
 }
 
+test "help gives the timing errors and the goal" {
+  var player = Player.new()
+  player.press("?")
+  expect player.sees("timed to ±70 ms, or ±140 ms once it's low") and player.sees("320 loads")
+}
+
 test "quitting a week that's under way takes two q's in a row" {
   var player = Player.new()
   player.press(" ")
