@@ -6,6 +6,9 @@
   flattened hay or by where the houses stand.
 - Should carts work when the clerk knows nothing? With fewer than two tremors every cell fits, so
   the patch is the whole valley and every cart stops.
+- Should the count of false alarms wait for the evening? It's worked out from the giant's true cell,
+  so a player who watches it learns a little more than the clerk knows. It's shown all day, since it
+  tells the player at once that the glasses are badly placed.
 
 ## Rules that must always hold
 1. The patch is exactly the cells where one footstep could have made the recorded times, each
@@ -19,16 +22,18 @@
 ## Other rules
 - Shaking goes in a straight line at 40 ms a cell, rounded down to a whole millisecond, whatever is
   in the way. It reaches the whole valley.
-- A glass is timed to ±70 ms, or ±140 ms in its last third. A recorded time is off by a random amount
-  within that error. A glass that's set down after the shaking has passed misses that footstep.
+- A glass is timed to ±70 ms, or ±140 ms in its last third. A recorded time is off by a random
+  amount within that error. A glass misses a footstep if it's set down after the shaking has passed
+  or the clerk has reported, or if it's fetched or dries up before the shaking gets there.
 - The clerk redraws the patch when the shaking has reached the last wet glass. Until then, the
   previous patch stands.
 - The giant steps to a touching cell every 1.4 to 2 seconds, and often heads for hay. He flattens a
   stack that he steps on, which shows at once. He never steps on a building.
 - A footstep on or beside a cart surprises it. The cart spills its load, and stops for 2.5 seconds.
+  It isn't surprised again in that time.
 - The margin is two cells deep: one for the next step, and one for the surprise.
-- A cart in the patch or the margin makes for the nearest clear cell, and stays put if it can't reach
-  one. Any other cart goes around them, or waits where it is if there's no way to its goal.
+- A cart in the patch or the margin makes for the nearest clear cell, and stays put if it can't
+  reach one. Any other cart goes around them, or waits where it is if there's no way to its goal.
 - A false alarm is counted for each cart, at each footstep, that the clerk stops and that a patch of
   just the true cell wouldn't have stopped.
 - A field has room for six stacks, starts with three, and gains one every 4 seconds. Each cart hauls
@@ -37,7 +42,9 @@
 - There are three glasses on Monday, a fourth on Wednesday and a fifth on Saturday.
 - The jug fills three glasses. The player goes to the well unasked when it's empty, or when there
   are no errands. A fetched glass is emptied.
+- The player takes a step every 150 ms, and a cart every 250 ms.
 - Nothing moves or dries overnight, during a pause, or while the window is too small.
 - The survey supposes that each glass is timed perfectly, so a real patch may be larger or smaller.
-- Without colors, a cell that has a house, a field or a cart on it doesn't show the patch's pattern.
+- Without colors, a cell with a building, a field, a cart or the player on it doesn't show the
+  pattern of the patch or the margin.
 - Nothing is saved. After Sunday, `n` starts the week with the next seed.

@@ -30,25 +30,70 @@ It needs a UTF-8 terminal of at least 80 by 24, and is best with 256 colors.
 A cart is `o=` when empty, `o▲` when loaded, `o?` when it's waiting for a clear road, `o!` when it's
 called away and `*!` when the giant has surprised it.
 
+## What the screen gives away
+
+By day the giant isn't drawn, and the patch comes from the recorded times alone. But the screen does
+depend on where he is, in four other ways:
+
+- A stack that he steps on is shown flattened at once.
+- The running count of false alarms compares the clerk's patch with the cell where he really
+  stepped.
+- A cart that he surprises shows it.
+- A glass starts to ripple, and the clerk reports, on the tick when the shaking really arrives. That
+  can be more exact than the recorded time.
+
+The clerk uses none of these. In the evening his footprints are shown on purpose.
+
 ## What's proved
 
-- The patch is exactly the cells where a footstep, at some moment, would have made all the recorded
-  times within their errors. So it depends on those records and nothing else.
-- Once a footstep has been timed, the giant is in the patch, wherever the glasses stand.
-- Every cell where the next footstep could surprise a cart is already in the patch or its margin,
-  and a footstep leaves every cart outside them as it was.
-- A cart never drives into the patch or the margin that it's warned of, or from the margin into the
-  patch. That it's given the clerk's latest warning is only tested.
-- The stacks that were raised equal those standing, loaded, in the barn, flattened and spilled.
-- Setting, fetching and refilling never lose or double a glass.
+Each point ends with where its proof stops. Nothing is proved about the drawing or the keys.
+
+- **The patch** is exactly the cells where a footstep, at some moment, would have made all the
+  recorded times within their errors, with shaking that covers a cell in 40 ms. So it depends on
+  those records and nothing else. The margin is exactly the other cells within two steps of it. That
+  the map shows them is only tested.
+- **The tremors.** On every tick of the game, each wet glass that the shaking reaches records one
+  tremor, with its own place and error: ±70 ms, or ±140 ms in its last third. Nothing else is
+  recorded, so a dry glass says nothing, and no sill is heard twice for one footstep. Each time is
+  within its error. The clerk is handed just those tremors, as soon as there's no wet glass left to
+  reach. That the times are spread over the whole error is only tested.
+- **The giant** is in the patch once his footstep has been timed, wherever the glasses stand. Until
+  then he's in the previous patch or its margin. That he keeps walking is only tested.
+- **The clerk's notes** are in order of time, and allow exactly the same footsteps as the records
+  do. Printing them in the panel is only tested.
+- **The carts.** On every tick, no cart drives into the patch or the margin of the clerk's latest
+  report, or from the margin into the patch. On its turn, a cart that's inside them is called away,
+  unless it's frightened. A cart that's outside them when a foot lands isn't surprised. Carts that
+  never moved would keep these rules too: that they get clear, and bring in hay, is only tested.
+- **The hay.** The stacks that were raised equal those standing, loaded, in the barn, flattened and
+  spilled. No tick, errand or night lowers the count of those raised, delivered, flattened or
+  spilled. On its turn a cart delivers only beside the barn. Which stack is loaded or flattened, and
+  that each load is on a cart on the map, are only tested.
+- **The glasses.** Each is in hand or on one sill, and only a morning's gift changes their number.
+  Filling, fetching or drying one changes no other sill, and a night changes no sill. How fast they
+  dry, and that errands end up as they were planned, are only tested.
+- **The footprints** that the game hands to the screen are none at all until evening. That the
+  screen gets at the giant in no other way than those above is only tested.
+
+The proofs are about calls that return. They take on trust the few lines that say how far apart two
+cells are, whether a cell is in an area and how much water is on a sill, which are tested.
 
 ## What's only tested
 
-- Each wet glass trembles once for a footstep, a dry one never does, and the clerk then reports.
-- The screen highlights the clerk's patch, and doesn't give the giant away. The patch is also
-  compared with a slow search.
-- Carts find their way, flee and deliver, and errands end up as they were planned.
-- The counts of false alarms and surprises, the survey, the days and the keys.
+- Every three seconds through a week of play, the map's marks and colors are read back cell by cell,
+  and so are the header and the panel. A player who works from the printed notes gets just the
+  highlighted cells.
+- Two games with the giant in different places look the same on every daytime screen, so long as the
+  tremors, the hay, the carts and the false alarms are the same. That's tried on two pairs of games.
+- The patch is also compared with a slow search.
+- The counts of false alarms and surprises, the survey, the jug, the days, the news and the keys.
 - On one seed, spreading the glasses out reaches the goal, and keeping them in the village doesn't.
 
-Arithmetic and indexes that the compiler can't prove safe are checked as the game runs.
+## What's checked as the game runs
+
+The game stops with an error if one of these fails.
+
+- An errand can still be done when the player gets there, and there's a way to walk there.
+- The clock never ticks in the evening, and the village goes to bed only then.
+- Each morning has a farm left to clear, and the giant has a cell to step to.
+- Arithmetic and indexes that the compiler can't prove safe.
