@@ -1,4 +1,7 @@
 import ./area { Area }
+import ./clerk { Report }
+import ./tremors { Tremor }
+import ./valley { Sill }
 
 fn warning_at(suspects: [Cell]) -> Warning { Warning.around(Area.of(cell => suspects.has(cell))) }
 
@@ -48,6 +51,18 @@ test "a cart in the margin won't cross the patch to get out" {
   wall = valley.all_cells.filter(cell => cell.x == 2)
   from = Cell { x: 1, y: 8 }
   expect choose_move(from, [], warning_at(wall)) == Move { to: from, activity: :fleeing }
+}
+
+test "a cart leaving the patch doesn't turn into a dead end of the margin" {
+  warning = Report.new([
+    Tremor { place: Sill.bakery.cell, time: 164, error: 70 },
+    Tremor { place: Sill.elm.cell, time: 359, error: 70 },
+  ]).warning
+
+  var cell = Cell { x: 12, y: 1 }
+  expect warning.patch.has(cell)
+  for _ in 0..8 { cell = choose_move(cell, [], warning).to }
+  expect warning.risk(cell) == :clear
 }
 
 test "a cart stays put when the giant could be anywhere" {
