@@ -99,3 +99,32 @@ test "a cart leaves the other farms' hay alone" {
   cart.drive(300, warning_at([]), edit hay)
   expect valley.all_cells.filter(cell => not hay.stacks.has(cell)) == farm.field()
 }
+
+// The fewest moves to a clear cell, from each meadow that has a way there which heeds the warning.
+fn moves_to_safety(warning: Warning) -> Map<Cell, Int> {
+  meadows = valley.all_cells.filter(cell => cell.ground() is :meadow)
+  var found = Map<Cell, Int>(), ring = meadows.filter(cell => not warning.zone.has(cell)), moves = 0
+  while not ring.is_empty() {
+    for cell in ring { found[cell] = moves }
+    moves += 1
+    ring = meadows.filter(from => {
+      sides = from.touching().filter(to => to.x == from.x or to.y == from.y)
+      not found.has(from)
+        and sides.any(to => found.has(to) and Int(warning.risk(to)) <= Int(warning.risk(from)))
+    })
+  }
+
+  found
+}
+
+test "a cart that's called away takes the shortest way out, and stays put only if there's none" (
+  suspects: List<Cell>,
+) {
+  set_time_limit(120s)
+  warning = warning_at(suspects)
+  moves = moves_to_safety(warning)
+  for from in warning.zone.cells().filter(cell => cell.ground() is :meadow) {
+    to = choose_move(from, [], warning).to
+    expect if moves.get(from) is some(count) { moves.get(to) == count - 1 } else { to == from }
+  }
+}
