@@ -73,5 +73,5 @@ pub fn Carrier.take_turn(edit self, edit glasses: Glasses) {
 
 fn Carrier.walk_toward(edit self, building: Cell) {
   doorsteps = building.touching()
-  @cell = routes.first_move(@cell, doorsteps, _ => true) else panic("no meadow is cut off")
+  @cell = routes.first_move(@cell, doorsteps, (_, _) => true) else panic("no meadow is cut off")
 }

@@ -12,8 +12,9 @@ pub type Activity = working | waiting | fleeing | frightened
 
 pub data Move { to: Cell, activity: Activity }
 
-// A cart in the warning's zone makes for the nearest clear cell. Any other drives toward its goals
-// by clear cells only, or waits if there's no such way.
+// A cart in the warning's zone makes for the nearest clear cell, by a way that never leads from the
+// margin into the patch. Any other drives toward its goals by clear cells only, or waits if there's
+// no such way.
 pub fn choose_move(from: Cell, goals: [Cell], warning: Warning) -> Move {
   claim result.to.steps_to(from) <= 1
 
@@ -26,13 +27,14 @@ pub fn choose_move(from: Cell, goals: [Cell], warning: Warning) -> Move {
 
   if warning.zone.has(from) {
     clear_cells = valley.all_cells.filter(cell => warning.risk(cell) is :clear)
-    is_in_patch = warning.patch.has(from)
-    escape =
-      routes.first_move(from, clear_cells, cell => is_in_patch or not warning.patch.has(cell))
+    escape = routes.first_move(from, clear_cells, (at, to) => {
+      warning.patch.has(at) or not warning.patch.has(to)
+    })
+
     return Move { to: escape else from, activity: :fleeing }
   }
 
-  match routes.first_move(from, goals, cell => not warning.zone.has(cell)) {
+  match routes.first_move(from, goals, (_, to) => not warning.zone.has(to)) {
     some(to) => Move { to, activity: :working }
     none => Move { to: from, activity: :waiting }
   }

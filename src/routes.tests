@@ -2,7 +2,7 @@
 fn walk(from: Cell, to: Cell, is_open: fn(Cell) -> Bool) -> Int? {
   var cell = from, moves = 0
   while cell != to {
-    cell = try first_move(cell, [to], is_open)
+    cell = try first_move(cell, [to], (_, next) => is_open(next))
     expect cell.ground() is :meadow and is_open(cell)
     moves += 1
   }
@@ -26,6 +26,6 @@ test "there's no way through a wall of closed cells, or to a closed goal" {
 
 test "no meadow is cut off" {
   for cell in valley.all_cells.filter(cell => cell.ground() is :meadow) {
-    expect first_move(cell, [Cell { x: 14, y: 10 }], _ => true) is not none
+    expect first_move(cell, [Cell { x: 14, y: 10 }], (_, _) => true) is not none
   }
 }
