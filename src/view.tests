@@ -200,6 +200,17 @@ test "quitting a week that's under way takes two q's in a row" {
   expect player.session.has_quit()
 }
 
+test "a window that's too small still asks for the second q" {
+  var player = Player.new()
+  player.press(" ")
+  player.wait(1s)
+  player.session.resize((79, 24))
+  player.press("q")
+  expect player.sees("Press q again") and not player.session.has_quit()
+  player.press("z")
+  expect player.sees("needs 80 by 24") and not player.sees("Press q again")
+}
+
 type Move = fill(valley.Sill) | fetch(valley.Sill) | space | tab | undo | enter | help | wait(u8)
 type Moves = List<Move> where it.size <= 25
 
