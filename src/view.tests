@@ -211,6 +211,21 @@ test "a window that's too small still asks for the second q" {
   expect player.sees("needs 80 by 24") and not player.sees("Press q again")
 }
 
+test "on every screen, large or small, q either quits or asks for another that does" {
+  var player = Player.new()
+  player.press(" ")
+  for _ in 0..each(0, 1, week.ticks_per_day) { player.state.tick() }
+  player.press(each("", " ", "\t", "?", "D", "\r"))
+  player.session.resize(each((20, 5), (79, 24), (80, 1), (80, 23), (80, 24), (120, 40)))
+
+  player.press("q")
+  expect player.session.has_quit() == (player.state.game.tracker.now == 0)
+  if player.session.has_quit() { return }
+  expect player.sees("Press q again")
+  player.press("q")
+  expect player.session.has_quit()
+}
+
 type Move = fill(valley.Sill) | fetch(valley.Sill) | space | tab | undo | enter | help | wait(u8)
 type Moves = List<Move> where it.size <= 25
 
