@@ -7,6 +7,8 @@ import ./inks { Ink }
 import ./valley { Sill }
 import ./week
 
+pub const quit_question = "Press q again to give up this week, or any other key to stay."
+
 pub data Line { text: Text, ink: Ink = :plain }
 
 pub fn lines(state: App) -> [Line; 2] {
@@ -25,9 +27,7 @@ pub fn lines(state: App) -> [Line; 2] {
     )
   }
 
-  if state.interruption == :confirm_quit {
-    return [first, prompt("Press q again to give up this week, or any other key to stay.")]
-  }
+  if state.interruption == :confirm_quit { return [first, prompt(quit_question)] }
 
   [first, if state.refusal is some(text) { Line { text, ink: :alarm } } else { second }]
 }

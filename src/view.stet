@@ -29,6 +29,7 @@ pub fn show(edit state: App) {
   ui.with_size((window_columns, window_rows) => {
     // The clock stops while the valley can't be seen.
     if window_columns < columns or window_rows < rows {
+      if state.interruption == :confirm_quit { return ui.text(news.quit_question) }
       return ui.text(
         "The valley needs {columns} by {rows}. Enlarge the window, or press q to quit."
       )
