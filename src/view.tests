@@ -42,6 +42,12 @@ test "errands are listed, and Backspace drops the last" {
   expect player.state.game.carrier.errands == [:fill(:bakery), :fill(:chapel)]
 }
 
+test "Backspace works on a terminal that sends it as Ctrl-H" {
+  var player = Player.new()
+  player.press("ab\x08")
+  expect player.state.game.carrier.errands == [:fill(:bakery)]
+}
+
 test "an errand that can't be done says why, until the next key" {
   var player = Player.new()
   player.press("abcd")
