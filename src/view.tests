@@ -48,6 +48,19 @@ test "Backspace works on a terminal that sends it as Ctrl-H" {
   expect player.state.game.carrier.errands == [:fill(:bakery)]
 }
 
+test "both forms of Backspace do the same on every screen" {
+  before = each("", " ", "\t", "?", "D", "q")
+  screens = ["\x7f", "\x08"].map(backspace => {
+    var player = Player.new()
+    player.press("abc ")
+    player.wait(50ms)
+    player.press(before + backspace)
+    player.look().text()
+  })
+
+  expect screens[0] == screens[1]
+}
+
 test "an errand that can't be done says why, until the next key" {
   var player = Player.new()
   player.press("abcd")
