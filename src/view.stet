@@ -20,8 +20,12 @@ const tick = Duration.from_ms(tracking.tick_millis)
 // This runs again after every key or timer, so the state changes only inside a handler.
 pub fn show(edit state: App) {
   ui.intercept_keys(event => {
-    :key(key, :plain) = event else return false
-    state.press(key)
+    match event {
+      :key(key, :plain) => state.press(key)
+      :key(:char('h'), :ctrl) => state.press(:backspace)  // as some terminals send it
+      else => return false
+    }
+
     if state.has_quit { ui.quit() }
     true
   })
