@@ -4,6 +4,7 @@ import system { FakeEnv, FakeLog, FakeStdin, FakeStdout }
 import unix { FakeTerminal }
 import extra/tui
 import ./game { Game }
+import ./player { Screen }
 import ./valley { Sill }
 
 with Env = FakeEnv.new(),
@@ -12,6 +13,14 @@ with Env = FakeEnv.new(),
   Stdin = FakeStdin { input: [], stays_open: true },
   Stdout, Console = FakeStdout.new(),
   Terminal = FakeTerminal.new()
+
+// Only what has changed is redrawn, so the output is replayed until the game leaves its screen.
+fn last_frame() -> tui.Frame {
+  var pane = tui.Pane.new(80, 24, 0)
+  end = Stdout.out.find_bytes("\x1b[?1049l") else panic("it stayed on its screen")
+  _ = pane.push(Stdout.out[..end])
+  pane.frame(0)
+}
 
 test "q quits, and the terminal is put back" {
   // If the q were lost, the program would rightly keep running.
@@ -51,11 +60,22 @@ test "a seed chooses the farms" {
   Stdin.after(1s, "\r")
   Stdin.after(2s, "q")
   expect main() == 0
-
-  // Only what has changed is redrawn, so the output is replayed until the game leaves its screen.
-  var screen = tui.Pane.new(80, 24, 0)
-  end = Stdout.out.find_bytes("\x1b[?1049l") else panic("it stayed on its screen")
-  _ = screen.push(Stdout.out[..end])
-  (shown, week) = (screen.frame(0).text(), Game.new(seed))
+  (shown, week) = (last_frame().text(), Game.new(seed))
   for sill in Sill.all { expect shown.contains("⌂{sill.key}") == week.is_built(sill) }
+}
+
+test "without colors, a barn that's in the patch doesn't look like one outside it" {
+  run_as_written()
+  Env.vars["TERM"] = "xterm-256color"
+  Env.vars["NO_COLOR"] = "1"
+  Stdin.after(1s, "\r")
+  Stdin.after(2s, "q")
+  expect main() == 0
+
+  // The first patch is the whole valley, and the legend's barn is on clear ground.
+  screen = Screen.of(last_frame())
+  on_map = screen.rows[1 + valley.barn.y][2 * valley.barn.x]
+  in_legend = screen.rows[20].first_where(glyph => glyph.char == '▟') else panic("there's no barn")
+  expect on_map.char == '▟' and on_map.style.background == :usual
+  expect on_map != in_legend
 }

@@ -69,8 +69,10 @@ pub data Glyph { char: Char, style: tui.Style }
 
 pub data Screen { rows: List<List<Glyph>> }
 
-pub fn Player.screen(edit self) -> Screen {
-  rows = @look().runs().map(runs => {
+pub fn Player.screen(edit self) -> Screen { Screen.of(@look()) }
+
+pub fn Screen.of(frame: Frame) -> Screen {
+  rows = frame.runs().map(runs => {
     runs.flat_map(run => run.text.char_list().map(char => Glyph { char, style: run.style }))
   })
 
