@@ -79,3 +79,32 @@ test "without colors, a barn that's in the patch doesn't look like one outside i
   expect on_map.char == '▟' and on_map.style.background == :usual
   expect on_map != in_legend
 }
+
+// Whether a cell has the pattern of the patch or its color, or is in reverse video.
+fn is_highlighted(screen: Screen, cell: valley.Cell) -> Bool {
+  (_, patch_paper) = screen.legend("patch")
+  screen.mark(cell).contains("▒")
+    or (patch_paper != :usual and screen.paper(cell) == patch_paper)
+    or screen.rows[1 + cell.y][2 * cell.x].style.reverse
+}
+
+test "the terminal highlights just the patch, whatever colors it has" {
+  run_as_written()
+  set_time_limit(120s)
+  Env.vars["TERM"] = each("xterm-256color", "xterm")
+  if each(false, true) { Env.vars["NO_COLOR"] = "1" }
+  (seed, ticks) = each((1, 100), (2, 200), (5, 180), (6, 300))
+  Env.arguments = ["--seed", "{seed}"]
+  Stdin.after(1s, "\rabc ")
+  Stdin.after(1025ms + 50ms * ticks, "qq")
+  expect main() == 0
+
+  var week = Game.new(seed)
+  for sill in [Sill.bakery, :chapel, :inn] { week.order(:fill(sill)) }
+  for _ in 0..ticks { week.tick() }
+
+  screen = Screen.of(last_frame())
+  for cell in valley.all_cells {
+    expect is_highlighted(screen, cell) == week.tracker.report.warning.patch.has(cell)
+  }
+}

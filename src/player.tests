@@ -72,9 +72,14 @@ pub data Screen { rows: List<List<Glyph>> }
 pub fn Player.screen(edit self) -> Screen { Screen.of(@look()) }
 
 pub fn Screen.of(frame: Frame) -> Screen {
-  rows = frame.runs().map(runs => {
+  var rows = frame.runs().map(runs => {
     runs.flat_map(run => run.text.char_list().map(char => Glyph { char, style: run.style }))
   })
+
+  // A terminal's row ends at the last thing that can be seen on it.
+  for edit row in rows {
+    row.grow_to(frame.columns, Glyph { char: ' ', style: tui.Style {} })
+  }
 
   Screen { rows }
 }
