@@ -32,8 +32,9 @@
 - A footstep on or beside a cart surprises it. The cart spills its load, and stops for 2.5 seconds.
   It isn't surprised again in that time.
 - The margin is two cells deep: one for the next step, and one for the surprise.
-- A cart in the patch or the margin makes for the nearest clear cell, and stays put if it can't
-  reach one. Any other cart goes around them, or waits where it is if there's no way to its goal.
+- A cart in the patch or the margin makes for the nearest clear cell that it can reach without going
+  from the margin into the patch, and stays put if there's none. Any other cart goes around them, or
+  waits where it is if there's no way to its goal.
 - A false alarm is counted for each cart, at each footstep, that the clerk stops and that a patch of
   just the true cell wouldn't have stopped.
 - A field has room for six stacks, starts with three, and gains one every 4 seconds. Each cart hauls
@@ -45,6 +46,6 @@
 - The player takes a step every 150 ms, and a cart every 250 ms.
 - Nothing moves or dries overnight, during a pause, or while the window is too small.
 - The survey supposes that each glass is timed perfectly, so a real patch may be larger or smaller.
-- Without colors, a cell with a building, a field, a cart or the player on it doesn't show the
-  pattern of the patch or the margin.
+- Without colors, a building, a field, a cart or the player is in reverse video while it's in the
+  patch. Its cell doesn't show the margin, or the survey's grade.
 - Nothing is saved. After Sunday, `n` starts the week with the next seed.

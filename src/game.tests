@@ -27,7 +27,9 @@ test "the map and the panel give no hint of the giant beyond the clerk's report"
   here.run(4s)
   there.run(4s)
   expect here.trail.size == 2 and here.trail != there.trail
-  expect map_view.draw_patch(here).runs() == map_view.draw_patch(there).runs()
+  has_colors = each(true, false)
+  expect map_view.draw_patch(here, has_colors).runs()
+    == map_view.draw_patch(there, has_colors).runs()
   expect panel_view.draw(here).runs() == panel_view.draw(there).runs()
 }
 

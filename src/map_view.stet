@@ -1,5 +1,5 @@
 // Draws the valley. A cell is two columns wide, which makes it about square.
-import extra/tui { Frame }
+import extra/tui { Frame, Style }
 import ./carts
 import ./game { Game }
 import ./glasses
@@ -88,9 +88,9 @@ fn scenery(game: Game) -> List<Tile?> {
   tiles
 }
 
-// The color behind a cell, and a pattern for when nothing stands on it, which is all that a
-// terminal without colors shows.
-pub data Shading { paper: Paper, pattern: Tile? = none }
+// The color behind a cell, a pattern for when nothing stands on it, and whether what does stand on
+// it is in reverse video. A terminal without colors shows only the last two.
+pub data Shading { paper: Paper, pattern: Tile? = none, reverses: Bool = false }
 
 table shading(risk: Risk) -> Shading {
   :patch  => Shading { paper: :patch, pattern: patch_tile }
@@ -118,8 +118,11 @@ pub fn draw_trail(game: Game) -> Frame {
   paint(tiles, cell => Shading { paper: if trail.has(cell) { :trail } else { :fog } })
 }
 
-pub fn draw_patch(game: Game) -> Frame {
-  paint(scenery(game), cell => shading(game.tracker.report.warning.risk(cell)))
+pub fn draw_patch(game: Game, has_colors: Bool) -> Frame {
+  paint(scenery(game), cell => {
+    risk = game.tracker.report.warning.risk(cell)
+    Shading { ..shading(risk), reverses: risk is :patch and not has_colors }
+  })
 }
 
 // What the marks on the map mean.
@@ -161,7 +164,8 @@ fn paint(tiles: [Tile?], shade_of: fn(Cell) -> Shading) -> Frame {
     shade = shade_of(cell)
     ground = ground_tile(cell.ground())
     tile = standing else shade.pattern else ground
-    frame.put(2 * cell.x, cell.y, tile.text, tile.ink.on(shade.paper))
+    style = Style { ..tile.ink.on(shade.paper), reverse: shade.reverses and standing is not none }
+    frame.put(2 * cell.x, cell.y, tile.text, style)
 
     // Woods and ponds keep half of their cell, so that the valley shows through a large patch.
     if standing is none and cell.ground() is not :meadow {

@@ -23,7 +23,9 @@ pub fn Player.of(take state: App, size: (Int, Int) = (80, 24)) -> Player {
 }
 
 pub fn Player.look(edit self) -> Frame {
-  @session.render((edit provider) => with ui.View = edit provider { view.show(edit @state) })
+  @session.render((edit provider) => with ui.View = edit provider {
+    view.show(edit @state, has_colors: true)
+  })
 }
 
 pub fn Player.sees(edit self, text: Str) -> Bool { @look().text().contains(text) }

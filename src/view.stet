@@ -18,7 +18,7 @@ const news_row = rows - 3
 const tick = Duration.from_ms(tracking.tick_millis)
 
 // This runs again after every key or timer, so the state changes only inside a handler.
-pub fn show(edit state: App) {
+pub fn show(edit state: App, has_colors: Bool) {
   ui.intercept_keys(event => {
     match event {
       :key(key, :plain) => state.press(key)
@@ -42,12 +42,13 @@ pub fn show(edit state: App) {
     if state.is_running() and ui.every("tick", tick) { state.tick() }
     ui.canvas((edit frame) => {
       frame.put_frame(0, 0, inks.blank_page(frame.columns, frame.rows))
-      frame.put_frame((window_columns - columns) / 2, (window_rows - rows) / 2, draw(state))
+      page = draw(state, has_colors)
+      frame.put_frame((window_columns - columns) / 2, (window_rows - rows) / 2, page)
     })
   })
 }
 
-fn draw(state: App) -> Frame {
+fn draw(state: App, has_colors: Bool) -> Frame {
   if state.interruption == :help { return help_view.draw(columns, rows) }
 
   game = state.game
@@ -58,7 +59,7 @@ fn draw(state: App) -> Frame {
   } else if state.survey is some(survey) {
     (map_view.draw_survey(game, survey), panel_view.draw_survey(game))
   } else {
-    (map_view.draw_patch(game), panel_view.draw(game))
+    (map_view.draw_patch(game, has_colors), panel_view.draw(game))
   }
 
   frame.put_frame(0, 1, map)
