@@ -108,3 +108,17 @@ test "the terminal highlights just the patch, whatever colors it has" {
     expect is_highlighted(screen, cell) == week.tracker.report.warning.patch.has(cell)
   }
 }
+
+test "with 16 colors, a field can be seen through the patch" {
+  run_as_written()
+  Env.vars["TERM"] = "xterm"
+  Env.arguments = ["--seed", "5"]
+  Stdin.after(1s, "\r")
+  Stdin.after(2s, "q")
+  expect main() == 0
+
+  stubble =
+    Screen.of(last_frame()).rows[1..20].flat_map(row => row.filter(glyph => glyph.char == ','))
+  expect not stubble.is_empty()
+    and stubble.all(glyph => glyph.style.color != glyph.style.background)
+}
