@@ -1,4 +1,5 @@
 // These tests compare the map, cell by cell, with what the legend and README.md say that it means.
+import colors
 import ./player { Player, watch_week }
 
 fn cart_mark(cart: carts.Cart, game: Game) -> Text {
@@ -136,4 +137,28 @@ test "the evening's map shows every footprint of the day, and the giant on the l
         expected_mark(cell, player.state.game, none)
       }
   }
+}
+
+fn can_be_seen(ink: Ink, paper: Paper, palette: colors.ColorSupport) -> Bool {
+  var pane = tui.Pane.new(2, 1, 0)
+  _ = pane.push(tui.format_runs([tui.Run { text: "x", style: ink.on(paper) }], palette))
+  style = pane.row(0)[0].style
+  style.color != style.background
+}
+
+test "every ink shows on each paper that it can meet, with 256 colors or 16" {
+  palette = each(colors.ColorSupport.ansi256, :ansi16)
+  shadings = Risk.all.map(risk => shading(risk)) + Grade.all.map(grade => grade_shading(grade))
+
+  // Each of these inks keeps to its own paper, and the rest may be drawn on any.
+  var pairs: List<(Ink, Paper)> = [(:grass, :fog), (:faint, :page)]
+  pairs += shadings.filter_map(shade => ((try shade.pattern).ink, shade.paper))
+  others = Ink.all.filter(ink => not pairs.any(pair => pair.0 == ink))
+  for paper in shadings.map(shade => shade.paper) + [:page] {
+    pairs += others.map(ink => (ink, paper))
+  }
+
+  // The trail covers whatever stood there.
+  for tile in [footprint_tile, giant_tile] { pairs.push((tile.ink, :trail)) }
+  expect pairs.filter(((ink, paper)) => not can_be_seen(ink, paper, palette)) == []
 }
