@@ -1,5 +1,6 @@
 // The game's colors, as numbers among the terminal's 256. Each is drawn on a background of ours, so
-// the game looks the same on a light terminal.
+// the game looks the same on a light terminal. An ink has to differ from its paper even once both
+// are cut down to 16 colors.
 import extra/tui { Frame, Style }
 
 pub table Ink | color: u8 | is_bold: Bool {
@@ -9,13 +10,13 @@ pub table Ink | color: u8 | is_bold: Bool {
   grass       | 239       | false
   woods       | 65        | false
   pond        | 67        | false
-  stubble     | 143       | false
+  stubble     | 179       | false
   hay         | 220       | true
   barn        | 167       | false
   water       | 81        | true
   low_water   | 229       | true
   ripple      | 231       | true
-  patch       | 130       | false
+  patch       | 172       | false
   margin      | 94        | false
   cart        | 156       | true
   carrier     | 213       | true
@@ -27,7 +28,7 @@ pub table Ink | color: u8 | is_bold: Bool {
 pub table Paper | color: u8 {
   page          | 233
   fog           | 235
-  sharp         | 22
+  sharp         | 23
   fair          | 58
   vague         | 237
   lost          | 16
