@@ -67,7 +67,7 @@ spec fn Shaking.has_further_to_go(self, origin: Cell, now: Int, glasses: Glasses
 }
 
 // Whether `after` is this shaking's tremors, and then one for each glass that it shakes, with that
-// glass's place and error, and nothing else.
+// glass's place and error and a time within that error, and nothing else.
 spec fn Shaking.leads_to(self, after: [Tremor], origin: Cell, now: Int, glasses: Glasses) -> Bool {
   @recorded.is_prefix_of(after)
     and (every tremor in after[@recorded.size..] {
@@ -75,6 +75,7 @@ spec fn Shaking.leads_to(self, after: [Tremor], origin: Cell, now: Int, glasses:
         @shakes(sill, origin, now, glasses)
           and tremor.place == sill.cell
           and tremor.error == glasses.error_at(sill)
+          and (tremor.time - (@started + travel_time(origin, sill.cell))).abs() <= tremor.error
       }
     })
     and every sill: Sill {
