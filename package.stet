@@ -6,3 +6,5 @@ limits src/main.stet
   // Running a copy of the game ahead would show where the giant is.
   only src/game may use src/tracking.Tracker.tick
   only src/app may use src/game.Game.tick
+  only src/view may use src/app.App.tick
+  only src/main may use src/view.show

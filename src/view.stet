@@ -1,20 +1,11 @@
-// Lays out the screen, and connects it to the keys and the clock.
+// Connects the game to the keys, the clock and the window.
 import extra/term_ui as ui
-import extra/tui { Frame }
 import ./app { App }
-import ./game { Game }
-import ./help_view
-import ./inks { write }
-import ./map_view
+import ./inks
 import ./news
-import ./panel_view
+import ./page_view { columns, rows }
 import ./tracking
-import ./week
 
-const columns = 80
-const rows = 24
-const panel_column = map_view.columns + 1
-const news_row = rows - 3
 const tick = Duration.from_ms(tracking.tick_millis)
 
 // This runs again after every key or timer, so the state changes only inside a handler.
@@ -42,46 +33,8 @@ pub fn show(edit state: App, has_colors: Bool) {
     if state.is_running() and ui.every("tick", tick) { state.tick() }
     ui.canvas((edit frame) => {
       frame.put_frame(0, 0, inks.blank_page(frame.columns, frame.rows))
-      page = draw(state, has_colors)
+      page = page_view.draw(state, has_colors)
       frame.put_frame((window_columns - columns) / 2, (window_rows - rows) / 2, page)
     })
   })
-}
-
-fn draw(state: App, has_colors: Bool) -> Frame {
-  if state.interruption == :help { return help_view.draw(columns, rows) }
-
-  game = state.game
-  var frame = inks.blank_page(columns, rows)
-  draw_header(edit frame, game)
-  (map, panel) = if state.stage is :evening {
-    (map_view.draw_trail(game), panel_view.draw_evening(game))
-  } else if state.survey is some(survey) {
-    (map_view.draw_survey(game, survey), panel_view.draw_survey(game))
-  } else {
-    (map_view.draw_patch(game, has_colors), panel_view.draw(game))
-  }
-
-  frame.put_frame(0, 1, map)
-  frame.put_frame(panel_column, 1, panel)
-  frame.put_frame(0, news_row - 1, map_view.draw_legend(columns, state.stage is :evening))
-  for at, line in news.lines(state) { write(edit frame, 0, news_row + at, line.text, line.ink) }
-  write(edit frame, 0, rows - 1, key_help(state), :faint)
-  frame
-}
-
-fn draw_header(edit frame: Frame, game: Game) {
-  daylight = panel_view.gauge(week.ticks_per_day - game.today.ticks, week.ticks_per_day, 16)
-  write(edit frame, 0, 0, game.today.day.title, :strong)
-  write(edit frame, 10, 0, daylight, :plain)
-  write(edit frame, 30, 0, "Hay in the barn {game.tally().delivered}/{week.winter_needs}", :hay)
-  write(edit frame, panel_column, 0, "False alarms {game.tally().false_alarms}", :notice)
-}
-
-fn key_help(state: App) -> Str {
-  match state.stage {
-    :evening if state.game.is_over() => "n new week  q quit"
-    :evening => "Enter go on  ? help  q quit"
-    else => "a-l fill  A-L fetch  Bksp undo  Tab survey  Space pause/go  ? help  q quit"
-  }
 }

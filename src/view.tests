@@ -1,5 +1,7 @@
+import extra/tui
 import ./player { Player, watch_week }
 import ./valley
+import ./week
 
 // The color behind each cell of the map.
 fn Player.backgrounds(edit self) -> List<tui.Color> {
