@@ -103,3 +103,12 @@ test "the giant steps every 1.4 to 2 seconds, however long the clerk takes" {
 
   expect pauses.min() == 1400 and pauses.max() == 2000
 }
+
+test "a glass ripples until 400 ms after its recorded time" (seed: u32) {
+  glasses = glasses_on([:inn])
+  var tracker = Tracker.new(Cell { x: 14, y: 8 }, random.new(seed))
+  _ = tracker.follow_step(glasses)
+  recorded = tracker.report.tremors[0].time
+  while tracker.is_trembling(:inn) { _ = tracker.tick(glasses, []) }
+  expect 400 <= tracker.now - recorded < 400 + tick_millis
+}
