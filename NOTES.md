@@ -8,7 +8,14 @@
   the patch is the whole valley and every cart stops.
 - Should the count of false alarms wait for the evening? It's worked out from the giant's true cell,
   so a player who watches it learns a little more than the clerk knows. It's shown all day, since it
-  tells the player at once that the glasses are badly placed.
+  tells the player at once that the glasses are badly placed. For about two footsteps in three it
+  rules out some of the patch, and for about one in a hundred it leaves only his cell.
+- Should the clerk wait a fixed time after the first tremor? The patch comes from the times alone,
+  but he's told when the shaking has passed the last wet glass, and so hears of a footstep even with
+  no glasses. A fixed wait needs no such help, but would delay each patch by up to 1.2 seconds.
+- Should the goal depend on the seed? It's always 320. A player who spreads the glasses out and
+  keeps them half full reaches it on 95 of the seeds 0 to 99, and one who stays in the village on
+  none. No winning play is known for seeds 12 and 67.
 
 ## Rules that must always hold
 1. The patch is exactly the cells where one footstep could have made the recorded times, each
@@ -44,7 +51,8 @@
 - The jug fills three glasses. The player goes to the well unasked when it's empty, or when there
   are no errands. A fetched glass is emptied.
 - The player takes a step every 150 ms, and a cart every 250 ms.
-- Nothing moves or dries overnight, during a pause, or while the window is too small.
+- Nothing moves or dries overnight, during a pause, or while the window is too small. A glass that
+  was rippling is drawn so until the clock starts again. Keys still work in a small window.
 - The survey supposes that each glass is timed perfectly, so a real patch may be larger or smaller.
 - Without colors, a building, a field, a cart or the player is in reverse video while it's in the
   patch. Its cell doesn't show the margin, or the survey's grade.

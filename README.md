@@ -42,7 +42,8 @@ depend on where he is, in four other ways:
 - A glass starts to ripple, and the clerk reports, on the tick when the shaking really arrives. That
   can be more exact than the recorded time.
 
-The clerk uses none of these. In the evening his footprints are shown on purpose.
+None of these decides which cells are in the patch. The hay that he flattens also changes later
+random choices, such as the sunny sills. In the evening his footprints are shown on purpose.
 
 ## What's proved
 
@@ -52,11 +53,11 @@ Each point ends with where its proof stops. Nothing is proved about the drawing 
   recorded times within their errors, with shaking that covers a cell in 40 ms. So it depends on
   those records and nothing else. The margin is exactly the other cells within two steps of it. That
   the map shows them is only tested.
-- **The tremors.** On every tick of the game, each wet glass that the shaking reaches records one
-  tremor, with its own place and error: ±70 ms, or ±140 ms in its last third. Nothing else is
-  recorded, so a dry glass says nothing, and no sill is heard twice for one footstep. Each time is
-  within its error. The clerk is handed just those tremors, as soon as there's no wet glass left to
-  reach. That the times are spread over the whole error is only tested.
+- **The tremors.** From a footstep until the clerk reports, each wet glass that the shaking reaches
+  records one tremor, with its own place and error: ±70 ms, or ±140 ms in its last third. Nothing
+  else is recorded, so a dry glass says nothing, and no sill is heard twice for one footstep. Each
+  time is within its error. The clerk is handed just those tremors, as soon as there's no wet glass
+  left to reach. That the times are spread over the whole error is only tested.
 - **The giant** is in the patch once his footstep has been timed, wherever the glasses stand. Until
   then he's in the previous patch or its margin. That he keeps walking is only tested.
 - **The clerk's notes** are in order of time, and allow exactly the same footsteps as the records
@@ -72,8 +73,9 @@ Each point ends with where its proof stops. Nothing is proved about the drawing 
 - **The glasses.** Each is in hand or on one sill, and only a morning's gift changes their number.
   Filling, fetching or drying one changes no other sill, and a night changes no sill. How fast they
   dry, and that errands end up as they were planned, are only tested.
-- **The footprints** that the game hands to the screen are none at all until evening. That the
-  screen gets at the giant in no other way than those above is only tested.
+- **The footprints** that the game hands to the screen are none at all until evening, and the code
+  that draws the page can't tick a copy of the game. That the screen gets at the giant in no other
+  way than those above is only tested.
 
 The proofs are about calls that return. They take on trust the few lines that say how far apart two
 cells are, whether a cell is in an area and how much water is on a sill, which are tested.
@@ -85,7 +87,9 @@ cells are, whether a cell is in an area and how much water is on a sill, which a
   highlighted cells.
 - Two games with the giant in different places look the same on every daytime screen, so long as the
   tremors, the hay, the carts and the false alarms are the same. That's tried on two pairs of games.
-- The patch is also compared with a slow search.
+- The patch is read back from what's sent to a terminal with 256 colors, 16 or none. With 256 or 16,
+  no mark has the color of its background.
+- The patch, and each cart's way out of it, are also compared with slow searches.
 - The counts of false alarms and surprises, the survey, the jug, the days, the news and the keys.
 - On one seed, spreading the glasses out reaches the goal, and keeping them in the village doesn't.
 
