@@ -1,30 +1,20 @@
 # Notes
 
 ## Open questions
-- Should the clerk combine several footsteps? The spec speaks of the times of each footstep, so the
-  patch comes from the latest footstep alone. The clerk doesn't narrow it by earlier patches, by
-  flattened hay or by where the houses stand.
-- Should carts work when the clerk knows nothing? With fewer than two tremors every cell fits, so
-  the patch is the whole valley and every cart stops.
-- Should the count of false alarms wait for the evening? It's worked out from the giant's true cell,
-  so a player who watches it learns a little more than the clerk knows. It's shown all day, since it
-  tells the player at once that the glasses are badly placed. For about two footsteps in three it
-  rules out some of the patch, and for about one in a hundred it leaves only his cell.
-- Should the clerk wait a fixed time after the first tremor? The patch comes from the times alone,
-  but he's told when the shaking has passed the last wet glass, and so hears of a footstep even with
-  no glasses. A fixed wait needs no such help, but would delay each patch by up to 1.2 seconds.
-- Should the goal depend on the seed? It's always 320. A player who spreads the glasses out and
-  keeps them half full reaches it on 95 of the seeds 0 to 99, and one who stays in the village on
-  none. No winning play is known for seeds 12 and 67.
+None.
 
 ## Rules that must always hold
-1. The patch is exactly the cells where one footstep could have made the recorded times, each
-   within its stated error.
-2. The clerk goes by the recorded times alone, and never sees where the giant is.
-3. The footstep that was timed is always inside the patch, however badly the glasses are placed.
+1. Bell or no bell, the patch is exactly the cells where one footstep could have made the recorded
+   times, each within its stated error.
+2. The clerk goes by the recorded times alone, and never sees where the giant is. His advice on a
+   bell comes from the patch alone.
+3. The footstep that was timed is always inside the patch, however badly the glasses are placed and
+   whatever bells are sounding.
 4. A cart never drives into the patch or its margin, and a cart outside them is never surprised.
 5. No hay appears or vanishes: each stack is standing, on a cart, in the barn, flattened or spilled.
 6. No glass is lost or doubled by moving it, and a dry glass tells the clerk nothing.
+7. A bell draws the giant exactly when he's within its earshot at the moment when it's rung.
+8. No day has more than two rings, or two at one house.
 
 ## Other rules
 - Shaking goes in a straight line at 40 ms a cell, rounded down to a whole millisecond, whatever is
@@ -33,7 +23,8 @@
   amount within that error. A glass misses a footstep if it's set down after the shaking has passed
   or the clerk has reported, or if it's fetched or dries up before the shaking gets there.
 - The clerk redraws the patch when the shaking has reached the last wet glass. Until then, the
-  previous patch stands.
+  previous patch stands. He goes by the latest footstep alone. With fewer than two tremors the patch
+  is the whole valley, and every cart stops.
 - The giant steps to a touching cell every 1.4 to 2 seconds, and often heads for hay. He flattens a
   stack that he steps on, which shows at once. He never steps on a building.
 - A footstep on or beside a cart surprises it. The cart spills its load, and stops for 2.5 seconds.
@@ -43,7 +34,7 @@
   from the margin into the patch, and stays put if there's none. Any other cart goes around them, or
   waits where it is if there's no way to its goal.
 - A false alarm is counted for each cart, at each footstep, that the clerk stops and that a patch of
-  just the true cell wouldn't have stopped.
+  just the true cell wouldn't have stopped. The count is shown all day.
 - A field has room for six stacks, starts with three, and gains one every 4 seconds. Each cart hauls
   only its own farm's hay.
 - A glass lasts 60 seconds, or 30 in the sun. A third of the sills are sunny, chosen each morning.
@@ -52,8 +43,26 @@
   are no errands. A fetched glass is emptied.
 - The player takes a step every 150 ms, and a cart every 250 ms.
 - Nothing moves or dries overnight, during a pause, or while the window is too small. A glass that
-  was rippling is drawn so until the clock starts again. Keys still work in a small window.
+  was rippling is drawn so until the clock starts again, except that in the evening it shows its
+  level. Keys still work in a small window.
 - The survey supposes that each glass is timed perfectly, so a real patch may be larger or smaller.
+  Its grades ignore bells, and its legend leaves out the patch and the margin.
 - Without colors, a building, a field, a cart or the player is in reverse video while it's in the
   patch. Its cell doesn't show the margin, or the survey's grade.
+- Earshot is up to and including 10 cells from the house, in a straight line. The clerk says "sure"
+  if all of his patch is within it, "too far" if none is, and otherwise "maybe". The giant may have
+  moved on by the time the bell is rung.
+- In the list of bells, a house's letter in either case orders a ring, whatever the clerk said. Any
+  other key just closes the list, except that `q` works as usual.
+- A ring is an errand that needs no water and no glass. Rings on the errand list count toward the
+  day's two, and one that's still there at night counts toward the next day. Unused rings are lost.
+  A third ring, a repeated house and an unbuilt one are refused.
+- A giant who hears a bell stops stumbling. At his usual pace he steps to the touching cell that's
+  nearest the house, with ties settled by chance, until he's beside it, which includes its corners.
+  He dances for 12 more steps beside it, and then goes on to wherever he was heading. A later bell
+  that he hears replaces the earlier one, and he forgets it overnight.
+- A bell sounds for 8 seconds, or until evening, and its house is marked on the map. A tremor that
+  reaches that house's glass meanwhile is timed to ±210 ms, or ±420 ms if the glass is low.
+- Whether he heard a bell is told only in the evening.
+- The goal is 340 loads on every seed. The other verdicts change at 260 and 380.
 - Nothing is saved. After Sunday, `n` starts the week with the next seed.
