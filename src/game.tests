@@ -208,6 +208,15 @@ test "it takes spreading the glasses out to fill the barn" {
   expect spread.false_alarms < huddled.false_alarms * 2 / 3
 }
 
+// These counts were taken before the game had bells. One more random choice would change them.
+test "a week with no ring plays as it always has" {
+  set_time_limit(120s)
+  expect play_week(2, spread_out)
+    == Tally { delivered: 345, flattened: 29, spilled: 0, surprises: 2, false_alarms: 151 }
+  expect play_week(5, spread_out)
+    == Tally { delivered: 325, flattened: 44, spilled: 0, surprises: 0, false_alarms: 194 }
+}
+
 test "a day lasts a minute, and a third of its sills are sunny" (seed: Int) {
   var game = Game.new(seed)
   sunny = Sill.all.filter(sill => game.is_sunny(sill))
