@@ -125,6 +125,11 @@ pub fn Game.drop_last_errand(edit self) { @carrier.drop_last_errand() }
 
 pub fn Game.is_sunny(self, sill: Sill) -> Bool { @today.sunny_sills.has(sill) }
 
+// The clock stops in the evening, which would otherwise leave a ripple frozen on the glass.
+pub fn Game.is_rippling(self, sill: Sill) -> Bool {
+  not @is_evening() and @tracker.is_trembling(sill)
+}
+
 fn Game.raise_stack(edit self, farm: Farm) {
   bare = farm.field().filter(plot => not @hay.stacks.has(plot))
   if @rng.choice(bare) is some(plot) { @hay.raise(plot) }

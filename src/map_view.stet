@@ -31,7 +31,7 @@ const patch_tile = Tile { text: "▒▒", ink: :patch }
 const margin_tile = Tile { text: "░░", ink: :margin }
 
 pub fn water_ink(game: Game, sill: Sill) -> Ink {
-  if game.tracker.is_trembling(sill) { return :ripple }
+  if game.is_rippling(sill) { return :ripple }
   match game.glasses.error_at(sill) {
     none => :alarm
     some(error) => if error == glasses.fresh_error { :water } else { :low_water }
@@ -49,7 +49,7 @@ fn sill_tile(game: Game, sill: Sill) -> Tile {
   water = game.glasses.water_at(sill)
     else return Tile { text: "⌂{sill.key}", ink: house_ink(game, sill) }
 
-  mark = if game.tracker.is_trembling(sill) {
+  mark = if game.is_rippling(sill) {
     "≈"
   } else if water == 0 {
     "×"

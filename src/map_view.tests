@@ -13,7 +13,7 @@ fn cart_mark(cart: carts.Cart, game: Game) -> Text {
 
 fn sill_mark(sill: Sill, game: Game) -> Text {
   water = game.glasses.water_at(sill) else return "⌂{sill.key}"
-  if game.tracker.is_trembling(sill) { return "≈{sill.key}" }
+  if game.tracker.is_trembling(sill) and not game.is_evening() { return "≈{sill.key}" }
   if water == 0 { return "×{sill.key}" }
   "{"▁▂▃▄▅▆▇".char_list()[(water - 1) * 7 / 1200]}{sill.key}"
 }
@@ -136,6 +136,19 @@ test "the evening's map shows every footprint of the day, and the giant on the l
       } else {
         expected_mark(cell, player.state.game, none)
       }
+  }
+}
+
+test "a glass that's rippling as evening falls shows its level" {
+  var player = Player.new(seed: 5)
+  player.press("abc ")
+  while player.state.is_running() { player.state.tick() }
+  game = copy player.state.game
+  screen = player.screen()
+  for sill in [Sill.bakery, :chapel, :inn] {
+    expect game.tracker.is_trembling(sill) and screen.mark(sill.cell) == "▁{sill.key}"
+    expect screen.rows[1 + sill.cell.y][2 * sill.cell.x].style.color
+      == :numbered(Ink.low_water.color)
   }
 }
 
