@@ -125,28 +125,29 @@ pub fn draw_patch(game: Game, has_colors: Bool) -> Frame {
   })
 }
 
-// What the marks on the map mean.
-pub fn draw_legend(width: Int, is_evening: Bool) -> Frame {
-  entries: List<(Tile, Paper, Str)> = if is_evening {
-    [
-      (footprint_tile, :trail, "footprint"),
-      (giant_tile, :trail, "giant"),
-      (stack_tile, :fog, "hay"),
-      (ruin_tile, :fog, "flattened hay"),
-    ]
-  } else {
-    [
-      (patch_tile, :patch, "patch"),
-      (margin_tile, :margin, "margin"),
-      (stack_tile, :fog, "hay"),
-      (cart_tile(:working, false), :fog, "cart"),
-      (Tile { text: "▇a", ink: :water }, :fog, "glass"),
-      (barn_tile, :fog, "barn"),
-      (well_tile, :fog, "well"),
-      (carrier_tile, :fog, "you"),
-    ]
-  }
+// What the marks on a map mean.
+pub type Legend = List<(Tile, Paper, Text)>
 
+pub const survey_legend: Legend = [
+  (stack_tile, :fog, "hay"),
+  (cart_tile(:working, false), :fog, "cart"),
+  (Tile { text: "▇a", ink: :water }, :fog, "glass"),
+  (barn_tile, :fog, "barn"),
+  (well_tile, :fog, "well"),
+  (carrier_tile, :fog, "you"),
+]
+
+const warning_legend: Legend = [(patch_tile, :patch, "patch"), (margin_tile, :margin, "margin")]
+pub const patch_legend: Legend = warning_legend + survey_legend
+
+pub const trail_legend: Legend = [
+  (footprint_tile, :trail, "footprint"),
+  (giant_tile, :trail, "giant"),
+  (stack_tile, :fog, "hay"),
+  (ruin_tile, :fog, "flattened hay"),
+]
+
+pub fn draw_legend(width: Int, entries: Legend) -> Frame {
   var frame = inks.blank_page(width, 1), column = 0
   for (tile, paper, meaning) in entries {
     frame.put(column, 0, tile.text, tile.ink.on(paper))

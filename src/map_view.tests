@@ -118,6 +118,14 @@ test "the survey's map shows each cell's grade for the planned glasses, as its k
   }
 }
 
+test "the survey's legend leaves out the patch and the margin" {
+  var player = Player.new()
+  scenery = "▲  hay  o= cart  ▇a glass  ▟▙ barn  () well  @  you"
+  expect player.screen().line(20).trim_end() == "▒▒ patch  ░░ margin  {scenery}"
+  player.press("\t")
+  expect player.screen().line(20).trim_end() == scenery
+}
+
 test "the evening's map shows every footprint of the day, and the giant on the last" {
   var player = Player.new()
   player.press("abc ")

@@ -20,17 +20,17 @@ pub fn draw(state: App, has_colors: Bool) -> Frame {
   game = state.game
   var frame = inks.blank_page(columns, rows)
   draw_header(edit frame, game)
-  (map, panel) = if state.stage is :evening {
-    (map_view.draw_trail(game), panel_view.draw_evening(game))
+  (map, legend, panel) = if state.stage is :evening {
+    (map_view.draw_trail(game), map_view.trail_legend, panel_view.draw_evening(game))
   } else if state.survey is some(survey) {
-    (map_view.draw_survey(game, survey), panel_view.draw_survey(game))
+    (map_view.draw_survey(game, survey), map_view.survey_legend, panel_view.draw_survey(game))
   } else {
-    (map_view.draw_patch(game, has_colors), panel_view.draw(game))
+    (map_view.draw_patch(game, has_colors), map_view.patch_legend, panel_view.draw(game))
   }
 
   frame.put_frame(0, 1, map)
   frame.put_frame(panel_column, 1, panel)
-  frame.put_frame(0, news_row - 1, map_view.draw_legend(columns, state.stage is :evening))
+  frame.put_frame(0, news_row - 1, map_view.draw_legend(columns, legend))
   for at, line in news.lines(state) { write(edit frame, 0, news_row + at, line.text, line.ink) }
   write(edit frame, 0, rows - 1, key_help(state), :faint)
   frame
