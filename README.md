@@ -6,7 +6,7 @@ clerk marks every cell where the foot could have landed, and calls the carts awa
 surround the giant make a small patch. Glasses in a huddle, or left to dry, make a large one that
 stops carts for nothing.
 
-A day lasts a minute, and a new farm is cleared each morning. Bring in 320 loads of hay by Sunday.
+A day lasts a minute, and a new farm is cleared each morning. Bring in 340 loads of hay by Sunday.
 
 ## Playing
 

@@ -107,7 +107,7 @@ test "the header gives the day, the daylight that's left, the hay and the false 
     light = (1200 - today.ticks).ceil_div(75)
     expect screen.line(0).words().list().join(" ")
       == "{today.day.title} {"━".repeat(light)}{"┄".repeat(16 - light)} "
-        + "Hay in the barn {tally.delivered}/320 False alarms {tally.false_alarms}"
+        + "Hay in the barn {tally.delivered}/340 False alarms {tally.false_alarms}"
 
     expect screen.line(23).starts_with("a-l fill")
   })
@@ -208,7 +208,7 @@ test "help stops the clock, and the key that closes it does nothing else" {
 test "help gives the timing errors and the goal" {
   var player = Player.new()
   player.press("?")
-  expect player.sees("timed to ±70 ms, or ±140 ms once it's low") and player.sees("320 loads")
+  expect player.sees("timed to ±70 ms, or ±140 ms once it's low") and player.sees("340 loads")
 }
 
 test "quitting a week that's under way takes two q's in a row" {

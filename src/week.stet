@@ -15,7 +15,7 @@ pub table Day | title: Str  | new_farms: Size | new_glasses: Size {
 pub fn Day.next(self) -> Day? { Day.all.get(Int(self) + 1) }
 
 // The loads that the village needs in the barn by Sunday night.
-pub const winter_needs = 320
+pub const winter_needs = 340
 
 pub fn verdict(delivered: Int) -> Str {
   if delivered >= winter_needs + 40 {
@@ -48,9 +48,9 @@ pub fn Tally.since(self, before: Tally) -> Tally {
 }
 
 test "the verdict turns on the last load" {
-  expect verdict(319).starts_with("Not quite") and verdict(320).starts_with("There's hay")
-  expect verdict(239).starts_with("A thin") and verdict(240).starts_with("Not quite")
-  expect verdict(359).starts_with("There's hay") and verdict(360).starts_with("The barn doors")
+  expect verdict(339).starts_with("Not quite") and verdict(340).starts_with("There's hay")
+  expect verdict(259).starts_with("A thin") and verdict(260).starts_with("Not quite")
+  expect verdict(379).starts_with("There's hay") and verdict(380).starts_with("The barn doors")
 }
 
 test "a day's tally is what has been added since dawn" {
