@@ -1,24 +1,74 @@
-// The giant, who ambles from one place that takes his fancy to the next.
+// The giant, who ambles from one place that takes his fancy to the next, unless a bell draws him.
 import random { Rng }
-import ./valley { Cell }
+import ./bells
+import ./valley { Cell, Sill }
 
 // How often he lurches in some direction other than the one he meant.
 const stumble_chance = 0.3
 
-pub type Giant { pub readonly cell: Cell, destination: Cell }
+const dance_steps = 12
+
+type StepsLeft = Int where 1 <= it <= dance_steps
+
+// A bell that he has heard. He walks to its house, and then dances beside it.
+pub data Lure { house: Sill, dance_left: StepsLeft }
+
+pub type Giant { pub readonly cell: Cell, destination: Cell, pub readonly lure: Lure? = none }
 
 pub fn Giant.new(cell: Cell) -> Giant { Giant { cell, destination: cell } }
 
-// Takes one step. He's fond of `haunts`, and chooses one of them as his next destination more often
-// than not.
+// Returns whether he hears the bell that's being rung at this house.
+pub fn Giant.hear_bell(edit self, house: Sill) -> Bool {
+  claim result == bells.is_in_earshot(@cell, house) and @cell == old @cell
+  claim if result { @lure == Lure { house, dance_left: 12 } } else { self == old self }
+
+  if not bells.is_in_earshot(@cell, house) { return false }
+  @lure = Lure { house, dance_left: dance_steps }
+  true
+}
+
+// Whether this is where a step from `before` may leave him, as far as bells go.
+pub spec fn Giant.followed_lure(self, before: Giant) -> Bool {
+  lure = before.lure else return @lure is none
+  house = lure.house.cell
+  if before.cell.steps_to(house) == 1 {
+    @cell.steps_to(house) == 1 and match @lure {
+      none => lure.dance_left == 1
+      some(next) => next.house == lure.house and next.dance_left == lure.dance_left - 1
+    }
+  } else {
+    @lure == lure and every other: Cell {
+      if other.steps_to(before.cell) == 1 and other.ground() is not :building {
+        @cell.squared_distance_to(house) <= other.squared_distance_to(house)
+      }
+    }
+  }
+}
+
+// Takes one step. When no bell draws him he's fond of `haunts`, and chooses one of them as his next
+// destination more often than not.
 pub fn Giant.step(edit self, haunts: [Cell], edit rng: Rng) {
-  claim @cell.steps_to(old @cell) <= 1
-  claim @cell == old @cell or @cell.ground() is not :building
+  claim @cell.steps_to(old @cell) == 1 and @cell.ground() is not :building
+  claim @followed_lure(old self)
 
-  if @cell == @destination { @destination = choose_destination(haunts, edit rng) }
+  match @lure {
+    none => @wander(haunts, edit rng)
+    some(lure) if @cell.steps_to(lure.house.cell) == 1 => @dance(lure, edit rng)
+    some(lure) => @approach(lure.house, edit rng)
+  }
+}
 
+// The cells that he could step to. They're shuffled, so that chance settles any tie.
+fn Giant.footings(self, edit rng: Rng) -> List<Cell> {
   var footings = @cell.touching().filter(cell => cell.ground() is not :building)
   rng.shuffle(edit footings)
+  footings
+}
+
+fn Giant.wander(edit self, haunts: [Cell], edit rng: Rng) {
+  if @cell == @destination { @destination = choose_destination(haunts, edit rng) }
+
+  footings = @footings(edit rng)
   footing = if rng.chance(stumble_chance) {
     footings.first()
   } else {
@@ -26,6 +76,17 @@ pub fn Giant.step(edit self, haunts: [Cell], edit rng: Rng) {
   }
 
   @cell = footing else panic("no cell is hemmed in by buildings")
+}
+
+fn Giant.approach(edit self, house: Sill, edit rng: Rng) {
+  @cell = @footings(edit rng).min_by(cell => cell.squared_distance_to(house.cell))
+    else panic("no cell is hemmed in by buildings")
+}
+
+fn Giant.dance(edit self, lure: Lure, edit rng: Rng) {
+  @cell = @footings(edit rng).first_where(cell => cell.steps_to(lure.house.cell) == 1)
+    else panic("there's room to dance around every house")
+  @lure = if lure.dance_left > 1 { Lure { ..lure, dance_left: lure.dance_left - 1 } } else { none }
 }
 
 fn choose_destination(haunts: [Cell], edit rng: Rng) -> Cell {
