@@ -8,3 +8,5 @@ limits src/main.stet
   only src/app may use src/game.Game.tick
   only src/view may use src/app.App.tick
   only src/main may use src/view.show
+  // So would ringing a bell in a copy, to see whether he hears it.
+  only src/game may use src/tracking.Tracker.ring_bell

@@ -91,11 +91,12 @@ fn errand_for(letter: Char) -> Errand? {
   if letter == sill.key { :fill(sill) } else { :fetch(sill) }
 }
 
-// The key that orders this errand.
-pub fn key_for(errand: Errand) -> Char {
+// The keys that order this errand.
+pub fn keys_for(errand: Errand) -> Text {
   match errand {
-    :fill(sill) => sill.key
-    :fetch(sill) => sill.key.upper_ascii()
+    :fill(sill) => "{sill.key}"
+    :fetch(sill) => "{sill.key.upper_ascii()}"
+    :ring(sill) => "r{sill.key}"
   }
 }
 
@@ -112,5 +113,7 @@ fn explain(refusal: Refusal, sill: Sill) -> Text {
     :already_planned => "That errand is already on your list."
     :none_in_hand => "No glass to spare. Fetch one first, with Shift and its sill's letter."
     :nothing_to_fetch => "There will be no glass to fetch from {sill.key}."
+    :no_rings_left => "No rings left. A day allows two, counting those on your list."
+    :already_rung => "The bell at {sill.key} has already been rung today."
   }
 }

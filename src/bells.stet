@@ -1,8 +1,13 @@
 // The dinner bells. Each house has one, which draws the giant if he's near enough to hear it.
+import ./tremors { Millis }
 import ./valley { Cell, Sill }
 
 // In cells, in a straight line.
 pub const earshot = 10
+
+pub const rings_per_day = 2
+
+pub data Ring { house: Sill, rung_at: Millis, was_heard: Bool }
 
 pub fn is_in_earshot(cell: Cell, house: Sill) -> Bool {
   spec across = cell.x - house.cell.x

@@ -6,11 +6,11 @@ import ./valley { Cell, Sill }
 // How many glasses the jug fills between visits to the well.
 pub const jug_size = 3
 
-pub type Errand = fill(Sill) | fetch(Sill)
+pub type Errand = fill(Sill) | fetch(Sill) | ring(Sill)
 
 pub fn Errand.sill(self) -> Sill {
   match self {
-    :fill(sill) | :fetch(sill) => sill
+    :fill(sill) | :fetch(sill) | :ring(sill) => sill
   }
 }
 
@@ -19,10 +19,17 @@ fn Errand.apply(self, edit glasses: Glasses) -> Bool {
   match self {
     :fill(sill) => glasses.fill(sill)
     :fetch(sill) => glasses.fetch(sill)
+    :ring(_) => true
   }
 }
 
-pub type Refusal = not_built | already_planned | none_in_hand | nothing_to_fetch
+pub type Refusal =
+  | not_built
+  | already_planned
+  | none_in_hand
+  | nothing_to_fetch
+  | no_rings_left
+  | already_rung
 
 pub type Carrier {
   pub readonly cell: Cell = Cell { x: valley.well.x, y: valley.well.y + 1 },
@@ -39,11 +46,18 @@ pub fn Carrier.planned(self, glasses: Glasses) -> Glasses {
   planned
 }
 
+// Whether this errand would repeat one on the list. A fill or a fetch does so if it's the last
+// thing that's planned for that glass.
+fn Carrier.is_planned(self, errand: Errand) -> Bool {
+  if errand is :ring(_) { return @errands.has(errand) }
+  @errands.last_where(other => other is not :ring(_) and other.sill() == errand.sill()) == errand
+}
+
+pub fn Carrier.planned_rings(self) -> Int { @errands.count(errand => errand is :ring(_)) }
+
 // Adds an errand. One that would turn out to be impossible is refused now, to save the walk.
 pub fn Carrier.order(edit self, errand: Errand, glasses: Glasses) {
-  if @errands.last_where(other => other.sill() == errand.sill()) == errand {
-    fail Refusal.already_planned
-  }
+  if @is_planned(errand) { fail Refusal.already_planned }
 
   var planned = @planned(glasses)
   if not errand.apply(edit planned) {
@@ -57,18 +71,30 @@ pub fn Carrier.order(edit self, errand: Errand, glasses: Glasses) {
 pub fn Carrier.drop_last_errand(edit self) { _ = @errands.pop() }
 
 // Does the next errand if its sill is in reach, or else takes a step. With an empty jug, or nothing
-// to do, the carrier goes to the well.
-pub fn Carrier.take_turn(edit self, edit glasses: Glasses) {
+// to do, the carrier goes to the well. Returns the errand that was done, if any.
+pub fn Carrier.take_turn(edit self, edit glasses: Glasses) -> Errand? {
   claim glasses.owned == (old glasses).owned
 
   if @cell.steps_to(valley.well) == 1 { @jug = jug_size }
-  errand = @errands.first() else return @walk_toward(valley.well)
-  if errand is :fill(_) and @jug == 0 { return @walk_toward(valley.well) }
-  if @cell.steps_to(errand.sill().cell) > 1 { return @walk_toward(errand.sill().cell) }
+  errand = @next_errand() else {
+    @walk_toward(valley.well)
+    return none
+  }
+
+  if @cell.steps_to(errand.sill().cell) > 1 {
+    @walk_toward(errand.sill().cell)
+    return none
+  }
 
   if not errand.apply(edit glasses) { panic("an errand is checked when it's ordered") }
   if errand is :fill(_) { @jug -= 1 }
-  _ = @errands.remove(0)
+  @errands.remove(0)
+}
+
+// The first errand, unless it has to wait for water.
+fn Carrier.next_errand(self) -> Errand? {
+  errand = try @errands.first()
+  if errand is :fill(_) and @jug == 0 { none } else { errand }
 }
 
 fn Carrier.walk_toward(edit self, building: Cell) {

@@ -6,7 +6,7 @@ fn Round.order(edit self, errand: Errand) { @carrier.order(errand, @glasses) }
 fn Round.finish(edit self) -> Int {
   var turns = 0
   while not @carrier.errands.is_empty() {
-    @carrier.take_turn(edit @glasses)
+    _ = @carrier.take_turn(edit @glasses)
     turns += 1
   }
 
@@ -44,8 +44,26 @@ test "with nothing to do, the carrier goes back and fills the jug" {
   var round = Round { glasses: Glasses.new(1) }
   round.order(:fill(:elm))
   _ = round.finish()
-  for _ in 0..25 { round.carrier.take_turn(edit round.glasses) }
+  for _ in 0..25 { _ = round.carrier.take_turn(edit round.glasses) }
   expect round.carrier.cell.steps_to(valley.well) == 1 and round.carrier.jug == 3
+}
+
+test "a ring needs no water and no glass" {
+  var round = Round { glasses: Glasses.new(3) }
+  for sill in [Sill.larch, :elm, :fern] { round.order(:fill(sill)) }
+  round.order(:ring(:gorse))
+  _ = round.finish()
+  expect round.carrier.cell.steps_to(Sill.gorse.cell) == 1 and round.carrier.jug == 0
+  expect round.glasses.water_at(:gorse) is none
+}
+
+test "a ring at a house doesn't hide that its glass is already seen to" {
+  var round = Round { glasses: Glasses.new(1) }
+  round.order(:fill(:inn))
+  round.order(:ring(:inn))
+  expect round.order(:fill(:inn)) fails :already_planned
+  round.order(:fetch(:inn))
+  expect round.order(:ring(:inn)) fails :already_planned
 }
 
 type Action = order(Errand) | drop_last | walk(u8)
@@ -57,7 +75,7 @@ test "whatever is ordered or dropped on the way, the glasses end up as planned" 
     match action {
       :order(errand) => round.order(errand) catch _ {}
       :drop_last => round.carrier.drop_last_errand()
-      :walk(turns) => for _ in 0..turns % 30 { round.carrier.take_turn(edit round.glasses) }
+      :walk(turns) => for _ in 0..turns % 30 { _ = round.carrier.take_turn(edit round.glasses) }
     }
   }
 
@@ -71,7 +89,7 @@ test "the jug fills three glasses, and is filled only at the well" {
   for sill in [Sill.larch, :elm, :fern, :gorse] { round.order(:fill(sill)) }
   while not round.carrier.errands.is_empty() {
     (jug, cell) = (round.carrier.jug, round.carrier.cell)
-    round.carrier.take_turn(edit round.glasses)
+    _ = round.carrier.take_turn(edit round.glasses)
     if round.carrier.jug > jug { expect cell.steps_to(valley.well) == 1 }
     if round.carrier.jug != jug { levels.push(round.carrier.jug) }
   }

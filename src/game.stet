@@ -1,6 +1,7 @@
 // One game, and what happens on each tick of its clock.
 import random { Rng }
 import ./area { Area }
+import ./bells { Ring }
 import ./carrier { Carrier, Errand, Refusal }
 import ./carts { Cart }
 import ./farms { Farm }
@@ -41,13 +42,16 @@ pub type Game {
   pub readonly tracker: Tracker,
   // Where the giant has stepped today. It's private so that no screen can show it by day.
   trail: List<Cell> = [],
+  // The bells that were rung today. They're private too, since each says whether he heard it.
+  rings: List<Ring> = [],
   surprises: Size = 0,
   false_alarms: Size = 0,
 }
   // Carts move, and the clerk hears of tremors, only on a tick. So its claims cover the whole game.
   claim every pub method except [tick] {
-    (old @carts).is_prefix_of(@carts) and @tracker == old @tracker and @surprises == old @surprises
+    (old @carts).is_prefix_of(@carts) and @surprises == old @surprises
   }
+  claim every pub method except [tick, sleep] { @tracker == old @tracker and @rings == old @rings }
   // The count of hay is never started afresh, and only a morning's gift changes that of the
   // glasses.
   claim every method { @hay.continues(old @hay) }
@@ -70,6 +74,7 @@ fn Game.begin_day(edit self, day: Day) {
   sunny_sills = @rng.sample(built, built.size / 3)
   @today = Today { day, sunny_sills, tally_at_dawn: @tally() }
   @trail.clear()
+  @rings.clear()
 }
 
 pub fn Game.is_evening(self) -> Bool { @today.ticks >= week.ticks_per_day }
@@ -83,14 +88,15 @@ pub fn Game.footprints(self) -> List<Cell> {
   if @is_evening() { @trail } else { [] }
 }
 
-// Nothing moves or dries overnight.
+// Nothing moves or dries overnight, but the giant forgets any bell.
 pub fn Game.sleep(edit self) {
   require @is_evening()
 
   claim @glasses.owned == (old @glasses).owned + @today.day.new_glasses
   claim every sill: Sill { @glasses.water_at(sill) == (old @glasses).water_at(sill) }
-  claim @carrier == old @carrier
+  claim @carrier == old @carrier and @tracker.has_slept(old @tracker) and @rings.is_empty()
 
+  @tracker.sleep()
   @begin_day(@today.day.next() else panic("there's no morning after the last day"))
 }
 
@@ -116,8 +122,16 @@ pub fn Game.farms(self) -> List<Farm> { @carts.map(cart => cart.farm) }
 // Whether there's a house at this sill yet.
 pub fn Game.is_built(self, sill: Sill) -> Bool { @wild_farms.all(farm => farm.sill != sill) }
 
+// How many more rings can be ordered today.
+pub fn Game.rings_left(self) -> Int { bells.rings_per_day - @rings.size - @carrier.planned_rings() }
+
 pub fn Game.order(edit self, errand: Errand) {
   if not @is_built(errand.sill()) { fail Refusal.not_built }
+  if errand is :ring(house) {
+    if @rings_left() == 0 { fail Refusal.no_rings_left }
+    if @rings.any(ring => ring.house == house) { fail Refusal.already_rung }
+  }
+
   @carrier.order(errand, @glasses)
 }
 
@@ -179,10 +193,17 @@ pub fn Game.tick(edit self) {
     for farm in @farms() { @raise_stack(farm) }
   }
 
-  if @today.ticks % ticks_per_carrier_turn == 0 { @carrier.take_turn(edit @glasses) }
+  if @today.ticks % ticks_per_carrier_turn == 0 { @run_errands() }
   @follow_giant()
   if @today.ticks % ticks_per_cart_turn == 0 {
     for edit cart in @carts { cart.take_turn(@tracker.report.warning, edit @hay) }
+  }
+}
+
+fn Game.run_errands(edit self) {
+  if @carrier.take_turn(edit @glasses) is some(:ring(house)) {
+    was_heard = @tracker.ring_bell(house)
+    @rings.push(Ring { house, rung_at: @tracker.now, was_heard })
   }
 }
 

@@ -290,3 +290,84 @@ test "the player takes a step every 150 ms" {
   game.run(50ms)
   expect game.glasses.water_at(:smithy) == glasses.full
 }
+
+// Orders a ring, and runs until the tick on which it's rung.
+fn Game.go_and_ring(edit self, house: Sill) {
+  @order(:ring(house))
+  while not @carrier.errands.is_empty() { @tick() }
+}
+
+fn Game.run_until_evening(edit self) {
+  while not @is_evening() { @tick() }
+}
+
+test "a day allows two rings at different houses, and unused ones don't carry over" {
+  var game = Game.new(5)
+  game.run_until_evening()
+  game.sleep()
+  expect game.rings_left() == 2
+  game.go_and_ring(:smithy)
+  expect game.rings_left() == 1
+  expect game.order(:ring(:smithy)) fails :already_rung
+  game.order(:ring(:inn))
+  expect game.order(:ring(:bakery)) fails :no_rings_left
+  game.run(20s)
+  expect game.rings.map(ring => ring.house) == [:smithy, :inn]
+  expect game.order(:ring(:bakery)) fails :no_rings_left
+}
+
+test "what counts is where he is when the bell is rung, and not when it's ordered" {
+  (near, far) = (Cell { x: 16, y: 9 }, Cell { x: 16, y: 8 })
+  (when_ordered, when_rung) = each((near, far), (far, near))
+  var game = with_giant_at(when_ordered, [], 1)
+  game.order(:ring(:hazel))
+  while game.carrier.cell.steps_to(Sill.hazel.cell) > 1 { game.tick() }
+  expect game.rings.is_empty()
+  game.tracker = Tracker.new(when_rung, random.new(1))
+  game.run(150ms)
+  expect game.rings.map(ring => ring.was_heard) == [when_rung == near]
+}
+
+test "on his way to a bell he keeps his pace, shakes glasses, flattens hay and surprises carts" {
+  var game = Game.new(1)
+  game.order(:ring(:hazel))
+  while game.carrier.cell.steps_to(Sill.hazel.cell) > 1 { game.tick() }
+  game.tracker = Tracker.new(Cell { x: 16, y: 9 }, random.new(1))
+  for plot in Farm.hazel.field() { game.hay.raise(plot) }
+  game.trail.clear()
+
+  // One glass is too few to get Hazel's cart out of his way.
+  var last_step = 0
+  for steps in 0..21 {
+    _ = game.glasses.fill(:inn)
+    while game.trail.size == steps { game.tick() }
+    expect 1400 <= game.tracker.now - last_step <= 2000
+    last_step = game.tracker.now
+    expect not game.hay.stacks.has(game.trail[steps])
+    game.run(1s)
+    expect game.tracker.report.tremors.count(tremor => tremor.time >= last_step - 70) == 1
+  }
+
+  expect game.trail[..9] == valley.all_cells.filter(cell => cell.y == 9 and 17 <= cell.x <= 25)
+  expect game.trail[9..].all(foot => foot.steps_to(Sill.hazel.cell) == 1)
+  expect game.tally().flattened == 3 and game.tally().surprises > 0
+}
+
+test "a bell is forgotten overnight, and a ring that's left on the list counts for the next day" {
+  var game = Game.new(5)
+  game.run(57600ms)
+  game.tracker = Tracker.new(Cell { x: 10, y: 12 }, random.new(1))
+  game.go_and_ring(:smithy)
+  for errand in [Errand.fill(:juniper), :ring(:kestrel)] { game.order(errand) }
+  game.run_until_evening()
+  expect game.rings.map(ring => (ring.house, ring.was_heard)) == [(:smithy, true)]
+
+  game.sleep()
+  expect game.carrier.errands == [:ring(:kestrel)] and game.rings_left() == 1
+  game.order(:ring(:smithy))
+  for _ in 0..2 { game.drop_last_errand() }
+
+  // He'd have more than ten steps left to dance.
+  game.run(10s)
+  expect game.trail.any(foot => foot.steps_to(Sill.smithy.cell) > 1)
+}

@@ -27,6 +27,12 @@ pub fn Giant.hear_bell(edit self, house: Sill) -> Bool {
   true
 }
 
+pub spec fn Giant.forgot_bell(self, before: Giant) -> Bool {
+  self == Giant { ..before, lure: none }
+}
+
+pub fn Giant.forget_bell(edit self) { @lure = none }
+
 // Whether this is where a step from `before` may leave him, as far as bells go.
 pub spec fn Giant.followed_lure(self, before: Giant) -> Bool {
   lure = before.lure else return @lure is none

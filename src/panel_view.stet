@@ -119,11 +119,12 @@ fn draw_errands(edit frame: Frame, top: Int, player: Carrier) {
     :fill(_) if player.jug == 0 => "Get water for"
     :fill(_) => "Fill"
     :fetch(_) => "Fetch"
+    :ring(_) => "Ring bell at"
   }
 
   write(edit frame, 0, top + 1, "{task} {errand.sill().key} {errand.sill().title}", :carrier)
   if player.errands.size > 1 {
-    keys = player.errands[1..].map(later => "{app.key_for(later)}").join(" ")
+    keys = player.errands[1..].map(later => app.keys_for(later)).join(" ")
     write(edit frame, 0, top + 2, tui.truncate("then {keys}", columns), :plain)
   }
 }

@@ -117,6 +117,21 @@ pub fn Tracker.new(start: Cell, take rng: Rng) -> Tracker {
   }
 }
 
+// Returns whether the giant hears it, which the screen mustn't show until evening.
+pub fn Tracker.ring_bell(edit self, house: Sill) -> Bool { @giant.hear_bell(house) }
+
+// Whether the giant has forgotten any bell, and all else is as it was.
+pub spec fn Tracker.has_slept(self, before: Tracker) -> Bool {
+  @giant.forgot_bell(before.giant)
+    and @rng == before.rng
+    and @next_step_at == before.next_step_at
+    and @shaking == before.shaking
+    and @now == before.now
+    and @report == before.report
+}
+
+pub fn Tracker.sleep(edit self) { @giant.forget_bell() }
+
 pub fn Tracker.tick(edit self, glasses: Glasses, haunts: [Cell]) -> Event {
   claim @now == old @now + tick_millis
   claim @listened_to(glasses, old self)
