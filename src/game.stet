@@ -157,7 +157,7 @@ pub fn Game.tick(edit self) {
   require not @is_evening()
 
   // The clerk hears from the glasses as they stand on this tick, and from nothing else.
-  claim @tracker.listened_to(@glasses, old @tracker)
+  claim @tracker.listened_to(@glasses, @rings, old @tracker)
 
   // No cart drives into the patch or the margin of the clerk's latest report.
   claim @carts.size == (old @carts).size
@@ -208,7 +208,7 @@ fn Game.run_errands(edit self) {
 }
 
 fn Game.follow_giant(edit self) {
-  claim @tracker.listened_to(@glasses, old @tracker)
+  claim @tracker.listened_to(@glasses, @rings, old @tracker)
   claim @surprises - old @surprises <= (old self).carts_at_risk()
   claim @hay.spilled - old @hay.spilled <= @surprises - old @surprises
 
@@ -218,7 +218,7 @@ fn Game.follow_giant(edit self) {
     if not (old @tracker).report.warning.zone.has(cart.cell) { @carts[at] == cart }
   }
 
-  match @tracker.tick(@glasses, @hay.stacks.keys()) {
+  match @tracker.tick(@glasses, @hay.stacks.keys(), @rings) {
     :quiet => {}
     :reported(foot) => @false_alarms += @count_false_alarms(foot)
     :landed(foot) => {

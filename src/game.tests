@@ -371,3 +371,15 @@ test "a bell is forgotten overnight, and a ring that's left on the list counts f
   game.run(10s)
   expect game.trail.any(foot => foot.steps_to(Sill.smithy.cell) > 1)
 }
+
+test "a bell blurs its glass to the day's last tick, and not in the morning" {
+  // His first footstep reaches the Smithy on the 29th tick.
+  (ticks_left, error) = each((29, 210), (28, 70))
+  var game = with_giant_at(Cell { x: 10, y: 11 }, [:smithy], 1)
+  game.today.ticks = week.ticks_per_day - ticks_left
+  game.go_and_ring(:smithy)
+  game.run_until_evening()
+  game.sleep()
+  game.tick()
+  expect game.tracker.report.tremors.map(tremor => Int(tremor.error)) == [error]
+}

@@ -1,6 +1,7 @@
 // Follows each footstep from the giant, through the ground and the glasses, to the clerk. This is
 // where the truth is turned into tremor times, which are all that the clerk is handed.
 import random { Rng }
+import ./bells { Ring }
 import ./clerk { Report }
 import ./giant { Giant }
 import ./glasses { Glasses }
@@ -67,15 +68,24 @@ spec fn Shaking.has_further_to_go(self, origin: Cell, now: Int, glasses: Glasses
 }
 
 // Whether `after` is this shaking's tremors, and then one for each glass that it shakes, with that
-// glass's place and error and a time within that error, and nothing else.
-spec fn Shaking.leads_to(self, after: [Tremor], origin: Cell, now: Int, glasses: Glasses) -> Bool {
+// glass's place, its error as any bell makes it, and a time within that error, and nothing else.
+spec fn Shaking.leads_to(
+  self,
+  after: [Tremor],
+  origin: Cell,
+  now: Int,
+  glasses: Glasses,
+  rings: [Ring],
+) -> Bool {
   @recorded.is_prefix_of(after)
     and (every tremor in after[@recorded.size..] {
       any sill: Sill {
+        arrival = @started + travel_time(origin, sill.cell)
         @shakes(sill, origin, now, glasses)
           and tremor.place == sill.cell
-          and tremor.error == glasses.error_at(sill)
-          and (tremor.time - (@started + travel_time(origin, sill.cell))).abs() <= tremor.error
+          and glasses.error_at(sill) is some(usual)
+          and tremor.error == usual * bells.error_factor(sill, arrival, rings)
+          and (tremor.time - arrival).abs() <= tremor.error
       }
     })
     and every sill: Sill {
@@ -85,7 +95,7 @@ spec fn Shaking.leads_to(self, after: [Tremor], origin: Cell, now: Int, glasses:
 }
 
 // All that one tick may do to the tremors, on their way from these glasses to the clerk.
-pub spec fn Tracker.listened_to(self, glasses: Glasses, before: Tracker) -> Bool {
+pub spec fn Tracker.listened_to(self, glasses: Glasses, rings: [Ring], before: Tracker) -> Bool {
   // A footstep starts with no tremors, and between footsteps the report stands.
   earlier = before.shaking else {
     return @report == before.report
@@ -99,9 +109,9 @@ pub spec fn Tracker.listened_to(self, glasses: Glasses, before: Tracker) -> Bool
       @report == before.report
         and @shaking is some(later)
         and later.started == earlier.started
-        and earlier.leads_to(later.recorded, origin, @now, glasses)
+        and earlier.leads_to(later.recorded, origin, @now, glasses, rings)
     } else {
-      @shaking is none and earlier.leads_to(@report.tremors, origin, @now, glasses)
+      @shaking is none and earlier.leads_to(@report.tremors, origin, @now, glasses, rings)
     }
 }
 
@@ -132,9 +142,9 @@ pub spec fn Tracker.has_slept(self, before: Tracker) -> Bool {
 
 pub fn Tracker.sleep(edit self) { @giant.forget_bell() }
 
-pub fn Tracker.tick(edit self, glasses: Glasses, haunts: [Cell]) -> Event {
+pub fn Tracker.tick(edit self, glasses: Glasses, haunts: [Cell], rings: [Ring]) -> Event {
   claim @now == old @now + tick_millis
-  claim @listened_to(glasses, old self)
+  claim @listened_to(glasses, rings, old self)
 
   // The giant moves only with a footstep, and every footstep is announced and then timed.
   claim match result {
@@ -152,7 +162,7 @@ pub fn Tracker.tick(edit self, glasses: Glasses, haunts: [Cell]) -> Event {
 
   @now += tick_millis
   if edit @shaking is some(shaking) {
-    is_spreading = shaking.spread(@giant.cell, @now, glasses, edit @rng)
+    is_spreading = shaking.spread(@giant.cell, @now, glasses, rings, edit @rng)
     if is_spreading { return :quiet }
     @report = Report.new(shaking.recorded)
     @shaking = none
@@ -168,11 +178,18 @@ pub fn Tracker.tick(edit self, glasses: Glasses, haunts: [Cell]) -> Event {
 
 // Records each wet glass that the shaking reached in the tick before `now`. Returns whether it has
 // others still to reach.
-fn Shaking.spread(edit self, origin: Cell, now: Millis, glasses: Glasses, edit rng: Rng) -> Bool {
+fn Shaking.spread(
+  edit self,
+  origin: Cell,
+  now: Millis,
+  glasses: Glasses,
+  rings: [Ring],
+  edit rng: Rng,
+) -> Bool {
   proved require explains(origin, @started, @recorded)
   claim explains(origin, @started, @recorded)
   claim @started == old @started
-  claim (old self).leads_to(@recorded, origin, now, glasses)
+  claim (old self).leads_to(@recorded, origin, now, glasses, rings)
   claim result == @has_further_to_go(origin, now, glasses)
 
   var is_spreading = false
@@ -183,11 +200,12 @@ fn Shaking.spread(edit self, origin: Cell, now: Millis, glasses: Glasses, edit r
           + if Int(other) < at and @shakes(other, origin, now, glasses) { 1 } else { 0 }
     }
 
-    error = glasses.error_at(sill) else continue
+    usual = glasses.error_at(sill) else continue
     arrival = @started + travel_time(origin, sill.cell)
     if arrival >= now {
       is_spreading = true
     } else if arrival >= now - tick_millis {
+      error = bells.timing_error(usual, sill, arrival, rings)
       @recorded.push(Tremor { place: sill.cell, time: arrival + rng.between(-error, error), error })
     }
   }
@@ -203,6 +221,10 @@ pub fn Tracker.is_trembling(self, sill: Sill) -> Bool {
 
 const ripple_millis = 400
 
+// A ripple is timed from the recorded tremor. Under a bell that can be so early that the ripple
+// would be over before the shaking came, so it's made long enough to be seen.
+fn ripple_length(tremor: Tremor) -> Millis { max(ripple_millis, tremor.error + 2 * tick_millis) }
+
 fn is_fresh_tremor_at(sill: Sill, now: Millis, recorded: [Tremor]) -> Bool {
-  recorded.any(tremor => tremor.place == sill.cell and now - tremor.time < ripple_millis)
+  recorded.any(tremor => tremor.place == sill.cell and now - tremor.time < ripple_length(tremor))
 }
