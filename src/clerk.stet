@@ -1,8 +1,9 @@
 // The village clerk, who turns one footstep's tremor times into a patch of possible cells. The
 // clerk is given tremors and nothing else, not even the moment when the foot landed.
 import ./area { Area }
+import ./bells { is_in_earshot }
 import ./tremors { Millis, Tremor, explains, travel_time }
-import ./valley { Cell }
+import ./valley { Cell, Sill }
 import ./warning { Warning }
 
 // Returns a moment when a footstep on `cell` would have made the recorded times, if there is one.
@@ -73,4 +74,25 @@ pub fn Report.notes(self) -> List<Tremor> {
 
   in_order = @tremors.sorted_by(tremor => tremor.time)
   in_order.map(tremor => Tremor { ..tremor, time: tremor.time - in_order[0].time })
+}
+
+pub table Advice | words: Str {
+  sure           | "sure"
+  maybe          | "maybe"
+  too_far        | "too far"
+}
+
+// Whether a giant who's somewhere in the patch would hear this house's bell.
+pub fn advise(patch: Area, house: Sill) -> Advice {
+  claim (result is :sure) == every cell: Cell {
+    if patch.has(cell) { is_in_earshot(cell, house) }
+  }
+
+  claim if result is not :sure {
+    (result is :maybe) == any cell: Cell { patch.has(cell) and is_in_earshot(cell, house) }
+  }
+
+  suspects = patch.cells()
+  if suspects.all(cell => is_in_earshot(cell, house)) { return :sure }
+  if suspects.any(cell => is_in_earshot(cell, house)) { :maybe } else { :too_far }
 }

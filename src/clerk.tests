@@ -77,3 +77,25 @@ test "glasses in a row can't tell one side from the other" {
   expect locate(exact_tremors(Cell { x: 10, y: 4 }, row, 0)).cells()
     == [Cell { x: 10, y: 4 }, Cell { x: 10, y: 14 }]
 }
+
+test "the clerk's advice follows the patch, which a sounding bell makes larger" {
+  (juniper_error, size, at_hazel): (tremors.TimingError, Int, Advice) =
+    each((70, 9, :too_far), (210, 21, :maybe))
+  patch = locate([
+    Tremor { place: Sill.juniper.cell, time: 0, error: juniper_error },
+    Tremor { place: Sill.fern.cell, time: 143, error: 70 },
+    Tremor { place: Sill.hazel.cell, time: 303, error: 70 },
+    Tremor { place: Sill.elm.cell, time: 400, error: 70 },
+  ])
+
+  expect patch.size() == size
+  expect [Sill.juniper, :fern, :hazel, :elm].map(house => advise(patch, house))
+    == [:sure, :maybe, at_hazel, :too_far]
+}
+
+test "one cell on the other side of earshot makes it a maybe" {
+  (near, far) = (Cell { x: 16, y: 9 }, Cell { x: 16, y: 8 })
+  expect advise(Area.of(cell => cell == near), :hazel) is :sure
+  expect advise(Area.of(cell => cell == far), :hazel) is :too_far
+  expect advise(Area.of(cell => cell == near or cell == far), :hazel) is :maybe
+}
