@@ -13,7 +13,7 @@ const refusal_millis = 3000
 pub type Stage = morning | working | paused | evening
 
 // Something that takes the next key, and stops the clock until then.
-pub type Interruption = help | confirm_quit
+pub type Interruption = help | confirm_quit | choose_bell
 
 pub type App {
   pub readonly seed: Int,
@@ -51,7 +51,16 @@ pub fn App.press(edit self, key: Key) {
     @interruption = :confirm_quit
   } else if interruption is none {
     @play(key)
+  } else if interruption == :choose_bell
+      and key is :char(letter)
+      and sill_for(letter) is some(house) {
+    @order(:ring(house))
   }
+}
+
+// A key with Ctrl or Alt means nothing to the game, but any key closes the list of bells.
+pub fn App.close_bell_list(edit self) {
+  if @interruption == :choose_bell { @interruption = none }
 }
 
 fn App.play(edit self, key: Key) {
@@ -68,6 +77,7 @@ fn App.play(edit self, key: Key) {
       if @stage is :working { @stage = :paused }
     }
     :backspace => @game.drop_last_errand()
+    :char('r') => @interruption = :choose_bell
     :char(letter) => if errand_for(letter) is some(errand) { @order(errand) }
     else => {}
   }
@@ -86,8 +96,12 @@ fn App.leave_evening(edit self) {
   @stage = :morning
 }
 
+fn sill_for(letter: Char) -> Sill? {
+  Sill.all.first_where(sill => sill.key == letter.lower_ascii())
+}
+
 fn errand_for(letter: Char) -> Errand? {
-  sill = try Sill.all.first_where(sill => sill.key == letter.lower_ascii())
+  sill = try sill_for(letter)
   if letter == sill.key { :fill(sill) } else { :fetch(sill) }
 }
 

@@ -45,10 +45,11 @@ fn with_giant_at(start: Cell, sills: [Sill], seed: Int) -> Game {
   game
 }
 
-// The morning, the working day, a pause, the survey, the help and the question before quitting.
+// The morning, the working day, a pause, the survey, the bells, the help and the question before
+// quitting.
 fn daytime_screens(game: Game) -> List<Screen> {
   var player = Player.of(App.of(1, game)), screens = List<Screen>()
-  for keys in ["", " ", " ", "\t", "?", " \tq"] {
+  for keys in ["", " ", " ", "\t", "r", "z?", " \tq"] {
     player.press(keys)
     screens.push(player.screen())
   }

@@ -28,6 +28,9 @@ pub fn lines(state: App) -> [Line; 2] {
   }
 
   if state.interruption == :confirm_quit { return [first, prompt(quit_question)] }
+  if state.interruption == :choose_bell {
+    return [first, prompt("Which bell should draw the giant? Press its house's letter.")]
+  }
 
   [first, if state.refusal is some(text) { Line { text, ink: :alarm } } else { second }]
 }

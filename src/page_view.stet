@@ -22,6 +22,8 @@ pub fn draw(state: App, has_colors: Bool) -> Frame {
   draw_header(edit frame, game)
   (map, legend, panel) = if state.stage is :evening {
     (map_view.draw_trail(game), map_view.trail_legend, panel_view.draw_evening(game))
+  } else if state.interruption == :choose_bell {
+    (map_view.draw_patch(game, has_colors), map_view.patch_legend, panel_view.draw_bell_list(game))
   } else if state.survey is some(survey) {
     (map_view.draw_survey(game, survey), map_view.survey_legend, panel_view.draw_survey(game))
   } else {
@@ -48,6 +50,8 @@ fn key_help(state: App) -> Str {
   match state.stage {
     :evening if state.game.is_over() => "n new week  q quit"
     :evening => "Enter go on  ? help  q quit"
-    else => "a-l fill  A-L fetch  Bksp undo  Tab survey  Space pause/go  ? help  q quit"
+    _ if state.interruption == :choose_bell => "a-l ring that bell  q quit  any other key go back"
+    :working => "a-l fill  A-L fetch  r bell  Bksp undo  Tab survey  Space pause  ? help  q quit"
+    else => "a-l fill  A-L fetch  r bell  Bksp undo  Tab survey  Space go  ? help  q quit"
   }
 }

@@ -19,6 +19,7 @@ pub fn draw(game: Game) -> Frame {
   draw_glasses(edit frame, 0, game)
   draw_notes(edit frame, 7, game.tracker.report)
   draw_errands(edit frame, 15, game.carrier)
+  draw_rings_left(edit frame, 18, game)
   frame
 }
 
@@ -27,7 +28,36 @@ pub fn draw_survey(game: Game) -> Frame {
   draw_glasses(edit frame, 0, game)
   draw_grades(edit frame, 7)
   draw_errands(edit frame, 15, game.carrier)
+  draw_rings_left(edit frame, 18, game)
   frame
+}
+
+pub fn draw_bell_list(game: Game) -> Frame {
+  var frame = inks.blank_page(columns, valley.height)
+  write(edit frame, 0, 0, "BELLS", :strong)
+  write(edit frame, 9, 0, "Would he hear?", :faint)
+  for at, house in Sill.all.filter(sill => game.is_built(sill)) {
+    advice = clerk.advise(game.tracker.report.warning.patch, house)
+    write(edit frame, 0, 1 + at, bell_line(house, advice.words), advice_ink(advice))
+  }
+
+  draw_errands(edit frame, 15, game.carrier)
+  draw_rings_left(edit frame, 18, game)
+  frame
+}
+
+table advice_ink(advice: clerk.Advice) -> inks.Ink {
+  :sure    => :strong
+  :maybe   => :plain
+  :too_far => :faint
+}
+
+fn bell_line(house: Sill, remark: Str) -> Text {
+  "{house.key} {house.title}".pad_end(columns - remark.size) + remark
+}
+
+fn draw_rings_left(edit frame: Frame, row: Int, game: Game) {
+  write(edit frame, 0, row, "{game.rings_left().with_noun("ring", "rings")} left today", :faint)
 }
 
 fn draw_grades(edit frame: Frame, top: Int) {

@@ -116,7 +116,7 @@ test "the errands and the jug are shown, in the survey too" {
   player.press("bcAd ")
   while player.state.game.carrier.errands.size > 2 { player.state.tick() }
   expect player.screen().section("YOUR ERRANDS")
-    == ["YOUR ERRANDS    jug ○○○", "Fetch a Bakery", "then d"]
+    == ["YOUR ERRANDS    jug ○○○", "Fetch a Bakery", "then d", "2 rings left today"]
 
   while player.state.game.carrier.errands.size > 1 { player.state.tick() }
   expect player.screen().section("YOUR ERRANDS")[1..] == ["Get water for d Smithy"]
@@ -152,4 +152,34 @@ test "each count of a tally is on its own line" {
   var frame = inks.blank_page(columns, 6)
   draw_tally(edit frame, 0, "TODAY", tally)
   expect frame.text().lines().map(line => "{line.trim_end()}") == tally_lines("TODAY", tally)
+}
+
+test "a ring is told from a fill or a fetch, first in the list or later" {
+  var player = Player.new(seed: 5)
+  player.press("rjjJrk")
+  expect player.screen().section("YOUR ERRANDS")[1..]
+    == ["Ring bell at j Juniper", "then j J rk", "0 rings left today"]
+}
+
+test "the list of bells has each built house, with what a ruler on the map would say of it" {
+  set_time_limit(120s)
+  var seen = Set<Text>()
+  watch_week(2, (state, _) => {
+    var player = Player.of(state)
+    player.press("r")
+    screen = player.screen()
+    patch = valley.all_cells.filter(cell => screen.paper(cell) == :numbered(inks.Paper.patch.color))
+    var listed = List<Text>()
+    for house in Sill.all.filter(sill => state.game.is_built(sill)) {
+      near =
+        patch.count(cell => (cell.x - house.cell.x).pow(2) + (cell.y - house.cell.y).pow(2) <= 100)
+      advice = if near == patch.size { "sure" } else if near == 0 { "too far" } else { "maybe" }
+      listed.push("{house.key} {house.title.pad_end(7)}{advice.pad_start(14)}")
+      seen.add(advice)
+    }
+
+    expect screen.section("BELLS")[1..] == listed
+  })
+
+  expect seen.size == 3
 }

@@ -14,6 +14,10 @@ pub fn show(edit state: App, has_colors: Bool) {
     match event {
       :key(key, :plain) => state.press(key)
       :key(:char('h'), :ctrl) => state.press(:backspace)  // as some terminals send it
+      :key(_, _) => {
+        state.close_bell_list()
+        return false  // so that Ctrl-C still works
+      }
       else => return false
     }
 

@@ -1,4 +1,5 @@
 import extra/tui
+import ./clerk
 import ./player { Player, watch_week }
 import ./valley
 import ./week
@@ -51,7 +52,7 @@ test "Backspace works on a terminal that sends it as Ctrl-H" {
 }
 
 test "both forms of Backspace do the same on every screen" {
-  before = each("", " ", "\t", "?", "D", "q")
+  before = each("", " ", "\t", "?", "D", "q", "r")
   screens = ["\x7f", "\x08"].map(backspace => {
     var player = Player.new()
     player.press("abc ")
@@ -236,7 +237,7 @@ test "on every screen, large or small, q either quits or asks for another that d
   var player = Player.new()
   player.press(" ")
   for _ in 0..each(0, 1, week.ticks_per_day) { player.state.tick() }
-  player.press(each("", " ", "\t", "?", "D", "\r"))
+  player.press(each("", " ", "\t", "?", "D", "\r", "r"))
   player.session.resize(each((20, 5), (79, 24), (80, 1), (80, 23), (80, 24), (120, 40)))
 
   player.press("q")
@@ -247,7 +248,17 @@ test "on every screen, large or small, q either quits or asks for another that d
   expect player.session.has_quit()
 }
 
-type Move = fill(valley.Sill) | fetch(valley.Sill) | space | tab | undo | enter | help | wait(u8)
+type Move =
+  | fill(valley.Sill)
+  | fetch(valley.Sill)
+  | ring(valley.Sill)
+  | space
+  | tab
+  | undo
+  | enter
+  | help
+  | wait(u8)
+
 type Moves = List<Move> where it.size <= 25
 
 fn Player.tick_and_check(edit self) {
@@ -273,6 +284,7 @@ test "whatever is played, carts keep out of the zone" (seed: Int, moves: Moves) 
     match move {
       :fill(sill) => player.press("{sill.key}")
       :fetch(sill) => player.press("{sill.key.upper_ascii()}")
+      :ring(sill) => player.press("r{sill.key}")
       :space => player.press(" ")
       :tab => player.press("\t")
       :undo => player.press("\x7f")
@@ -290,4 +302,87 @@ test "a stray tick does nothing in the morning, during a pause or under the help
   player.press(each("abc", "abc  ", "abc ?"))
   player.state.tick()
   expect player.state.game.today.ticks == 0
+}
+
+test "r lists the bells, and two can be ordered at built houses that differ" {
+  var player = Player.new(seed: 5)
+  expect player.sees("2 rings left")
+  player.press("r")
+  expect player.screen().section("BELLS")[1..].map(line => line.words().list().join(" ")) == [
+    "a Bakery maybe",
+    "b Chapel maybe",
+    "c Inn maybe",
+    "d Smithy maybe",
+    "j Juniper maybe",
+    "k Kestrel maybe",
+  ]
+
+  for (keys, answer, left) in [
+    ("e", "Nobody lives at e yet.", "2 rings left"),
+    ("rj", "Ring bell at j Juniper", "1 ring left"),
+    ("rj", "That errand is already on your list.", "1 ring left"),
+    ("rk", "then rk", "0 rings left"),
+    ("ra", "No rings left. A day allows two", "0 rings left"),
+    ("\x7f", "Ring bell at j Juniper", "1 ring left"),
+    ("ra", "then ra", "0 rings left"),
+  ] {
+    player.press(keys)
+    expect player.sees(answer) and player.sees(left) and not player.sees("BELLS")
+  }
+
+  expect player.state.game.carrier.errands == [:ring(:juniper), :ring(:bakery)]
+  player.press(" ")
+  while not player.state.game.carrier.errands.is_empty() { player.state.tick() }
+  expect player.sees("3 in hand") and player.sees("jug ●●●") and player.sees("0 rings left")
+}
+
+test "a bell that has been rung today is refused" {
+  var player = Player.new()
+  player.press("rd ")
+  player.wait(1s)
+  player.press("rd")
+  expect player.sees("The bell at d has already been rung today.") and player.sees("1 ring left")
+}
+
+test "the list of bells stops the clock, and a letter in either case orders a ring" {
+  var player = Player.new()
+  player.press(" r")
+  player.wait(1s)
+  expect player.state.game.tracker.now == 0 and player.sees("a-l ring that bell")
+  player.press(each("c", "C"))
+  expect player.state.is_running() and player.state.game.carrier.errands == [:ring(:inn)]
+}
+
+test "a bell can be ordered though the clerk says that it's too far" {
+  var player = Player.new(seed: 5)
+  player.press("jkb ")
+  while clerk.advise(player.state.game.tracker.report.warning.patch, :chapel) is not :too_far {
+    expect player.state.is_running()
+    player.state.tick()
+  }
+
+  player.press("rb")
+  expect player.state.game.carrier.errands.last() == :ring(:chapel)
+}
+
+test "any other key just closes the list of bells" {
+  var player = Player.new()
+  player.press("ab" + each("", " ", "  ", "\t"))
+  before = player.screen()
+  player.press("r")
+  expect player.sees("BELLS") and player.sees("▒▒ patch")
+
+  // The last five are Escape, Down, Ctrl-A, Alt-A and Shift-Tab.
+  player.press(
+    each("z", "r", "?", " ", "\t", "\r", "\x7f", "\x1b", "\x1b[B", "\x01", "\x1ba", "\x1b[Z")
+  )
+  expect player.screen() == before
+}
+
+test "r does nothing in the evening" {
+  var player = Player.new()
+  player.press(" ")
+  while player.state.is_running() { player.state.tick() }
+  player.press("rar\r")
+  expect player.sees("Tuesday") and player.state.game.carrier.errands.is_empty()
 }
