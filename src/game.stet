@@ -144,6 +144,10 @@ pub fn Game.is_rippling(self, sill: Sill) -> Bool {
   not @is_evening() and @tracker.is_trembling(sill)
 }
 
+pub fn Game.is_sounding(self, house: Sill) -> Bool {
+  not @is_evening() and bells.is_sounding(house, @tracker.now, @rings)
+}
+
 fn Game.raise_stack(edit self, farm: Farm) {
   bare = farm.field().filter(plot => not @hay.stacks.has(plot))
   if @rng.choice(bare) is some(plot) { @hay.raise(plot) }

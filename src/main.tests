@@ -122,3 +122,13 @@ test "with 16 colors, a field can be seen through the patch" {
   expect not stubble.is_empty()
     and stubble.all(glyph => glyph.style.color != glyph.style.background)
 }
+
+test "a sounding bell is marked without colors too" {
+  run_as_written()
+  Env.vars["NO_COLOR"] = "1"
+  Env.arguments = ["--seed", "5"]
+  Stdin.after(1s, "\rrd ")
+  Stdin.after(3s, "qq")
+  expect main() == 0
+  expect Screen.of(last_frame()).mark(Sill.smithy.cell) == "♪d"
+}

@@ -25,6 +25,7 @@ const stack_tile = Tile { text: "▲ ", ink: :hay }
 const stubble_tile = Tile { text: ",,", ink: :stubble }
 const ruin_tile = Tile { text: "__", ink: :hay }
 const carrier_tile = Tile { text: "@ ", ink: :carrier }
+const bell_tile = Tile { text: "♪", ink: :strong }
 const footprint_tile = Tile { text: "●:", ink: :plain }
 const giant_tile = Tile { text: "Zz", ink: :strong }
 const patch_tile = Tile { text: "▒▒", ink: :patch }
@@ -46,18 +47,17 @@ fn house_ink(game: Game, sill: Sill) -> Ink {
 const water_levels = ["▁", "▂", "▃", "▄", "▅", "▆", "▇"]
 
 fn sill_tile(game: Game, sill: Sill) -> Tile {
-  water = game.glasses.water_at(sill)
-    else return Tile { text: "⌂{sill.key}", ink: house_ink(game, sill) }
-
-  mark = if game.is_rippling(sill) {
-    "≈"
-  } else if water == 0 {
-    "×"
-  } else {
-    water_levels[(water - 1) * water_levels.size / glasses.full]
+  glass = game.glasses.water_at(sill)
+  mark: Str = match glass {
+    _ if game.is_sounding(sill) => bell_tile.text
+    none => "⌂"
+    _ if game.is_rippling(sill) => "≈"
+    some(0) => "×"
+    some(water) => water_levels[(water - 1) * water_levels.size / glasses.full]
   }
 
-  Tile { text: "{mark}{sill.key}", ink: water_ink(game, sill) }
+  ink = if glass is none { house_ink(game, sill) } else { water_ink(game, sill) }
+  Tile { text: "{mark}{sill.key}", ink }
 }
 
 table cart_tile(activity: carts.Activity, is_loaded: Bool) -> Tile {
@@ -135,6 +135,7 @@ pub const survey_legend: Legend = [
   (barn_tile, :fog, "barn"),
   (well_tile, :fog, "well"),
   (carrier_tile, :fog, "you"),
+  (bell_tile, :fog, "bell"),
 ]
 
 const warning_legend: Legend = [(patch_tile, :patch, "patch"), (margin_tile, :margin, "margin")]
@@ -151,8 +152,9 @@ pub fn draw_legend(width: Int, entries: Legend) -> Frame {
   var frame = inks.blank_page(width, 1), column = 0
   for (tile, paper, meaning) in entries {
     frame.put(column, 0, tile.text, tile.ink.on(paper))
-    inks.write(edit frame, column + 3, 0, meaning, :faint)
-    column += meaning.size + 5
+    column += tile.text.char_count() + 1
+    inks.write(edit frame, column, 0, meaning, :faint)
+    column += meaning.size + 2
   }
 
   frame

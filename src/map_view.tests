@@ -120,7 +120,7 @@ test "the survey's map shows each cell's grade for the planned glasses, as its k
 
 test "the survey's legend leaves out the patch and the margin" {
   var player = Player.new()
-  scenery = "▲  hay  o= cart  ▇a glass  ▟▙ barn  () well  @  you"
+  scenery = "▲  hay  o= cart  ▇a glass  ▟▙ barn  () well  @  you  ♪ bell"
   expect player.screen().line(20).trim_end() == "▒▒ patch  ░░ margin  {scenery}"
   player.press("\t")
   expect player.screen().line(20).trim_end() == scenery
@@ -158,6 +158,39 @@ test "a glass that's rippling as evening falls shows its level" {
     expect screen.rows[1 + sill.cell.y][2 * sill.cell.x].style.color
       == :numbered(Ink.low_water.color)
   }
+}
+
+test "a house is marked for the 8 seconds that its bell sounds, with a glass or without" {
+  var player = Player.new()
+  player.press(each("rd ", "drd "))
+  while not player.state.game.carrier.errands.is_empty() {
+    expect not player.sees("♪d")
+    player.wait(50ms)
+  }
+
+  // The bell was rung as the last tick began. A pause takes none of its time.
+  player.press("\t")
+  player.wait(9s)
+  expect player.screen().mark(Sill.smithy.cell) == "♪d"
+  player.press(" ")
+  player.wait(7900ms)
+  screen = player.screen()
+  expect valley.all_cells.filter(cell => screen.mark(cell).contains("♪")) == [Sill.smithy.cell]
+  player.wait(50ms)
+  expect not player.sees("♪d")
+}
+
+test "a bell falls silent at evening, and doesn't sound in the morning" {
+  var player = Player.new()
+  player.press(" ")
+  for _ in 0..1150 { player.state.tick() }
+  player.press("rd")
+  player.wait(2450ms)
+  expect player.sees("♪d")
+  player.wait(50ms)
+  expect player.sees("TODAY") and not player.sees("♪d")
+  player.press("\r")
+  expect player.sees("Tuesday") and not player.sees("♪d")
 }
 
 fn can_be_seen(ink: Ink, paper: Paper, palette: colors.ColorSupport) -> Bool {
