@@ -88,6 +88,13 @@ pub fn Game.footprints(self) -> List<Cell> {
   if @is_evening() { @trail } else { [] }
 }
 
+// Today's rings. The village learns only in the evening whether he heard them.
+pub fn Game.rings_revealed(self) -> List<Ring> {
+  claim if @today.ticks < week.ticks_per_day { result.is_empty() } else { result == @rings }
+
+  if @is_evening() { @rings } else { [] }
+}
+
 // Nothing moves or dries overnight, but the giant forgets any bell.
 pub fn Game.sleep(edit self) {
   require @is_evening()

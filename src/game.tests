@@ -90,6 +90,20 @@ test "by day the giant shows only through the hay, the carts and the false alarm
   }
 }
 
+test "by day a bell that he hears looks the same as one that he doesn't" {
+  var near = with_giant_at(Cell { x: 8, y: 6 }, [], 1)
+  var far = with_giant_at(Cell { x: 1, y: 1 }, [], 1)
+  near.go_and_ring(:smithy)
+  far.go_and_ring(:smithy)
+  expect near.rings[0].was_heard and not far.rings[0].was_heard
+  for _ in 0..10 {
+    far.false_alarms = near.false_alarms
+    expect daytime_screens(near) == daytime_screens(far)
+    near.run(1s)
+    far.run(1s)
+  }
+}
+
 data Order { errand: Errand, then_ticks: u8 }
 type Orders = List<Order> where it.size <= 25
 
@@ -361,7 +375,9 @@ test "a bell is forgotten overnight, and a ring that's left on the list counts f
   game.go_and_ring(:smithy)
   for errand in [Errand.fill(:juniper), :ring(:kestrel)] { game.order(errand) }
   game.run_until_evening()
-  expect game.rings.map(ring => (ring.house, ring.was_heard)) == [(:smithy, true)]
+  expect game.tracker.now - game.rings[0].rung_at == 2000
+  expect panel_view.draw_evening(game).text().lines()[15..].join("").trim_end()
+    == "d Smithy          heard"
 
   game.sleep()
   expect game.carrier.errands == [:ring(:kestrel)] and game.rings_left() == 1

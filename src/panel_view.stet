@@ -1,6 +1,7 @@
 // Draws the panel beside the map: the glasses, the clerk's notes and the player's errands.
 import extra/tui { Frame }
 import ./app
+import ./bells { Ring }
 import ./carrier { Carrier }
 import ./clerk { Report }
 import ./game { Game }
@@ -77,7 +78,17 @@ pub fn draw_evening(game: Game) -> Frame {
   var frame = inks.blank_page(columns, valley.height)
   draw_tally(edit frame, 0, "TODAY", game.tally().since(game.today.tally_at_dawn))
   draw_tally(edit frame, 7, "THIS WEEK", game.tally())
+  draw_rings(edit frame, 14, game.rings_revealed())
   frame
+}
+
+fn draw_rings(edit frame: Frame, top: Int, rings: [Ring]) {
+  if rings.is_empty() { return }
+  write(edit frame, 0, top, "BELLS RUNG TODAY", :strong)
+  for at, ring in rings {
+    outcome = if ring.was_heard { "heard" } else { "not heard" }
+    write(edit frame, 0, top + 1 + at, bell_line(ring.house, outcome), :plain)
+  }
 }
 
 fn draw_tally(edit frame: Frame, top: Int, title: Str, tally: Tally) {

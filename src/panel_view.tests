@@ -183,3 +183,20 @@ test "the list of bells has each built house, with what a ruler on the map would
 
   expect seen.size == 3
 }
+
+test "the evening says of each bell rung that day whether he heard it" {
+  // He starts near 7,18, which is in earshot of Juniper and not of the Chapel.
+  var player = Player.new(seed: 5)
+  player.press("rjrb ")
+  while player.state.is_running() {
+    if player.state.game.today.ticks % 20 == 19 { expect not player.sees("heard") }
+    player.state.tick()
+  }
+
+  expect player.screen().section("BELLS")
+    == ["BELLS RUNG TODAY", "j Juniper         heard", "b Chapel      not heard"]
+
+  player.press("\r ")
+  while player.state.is_running() { player.state.tick() }
+  expect not player.sees("BELLS")
+}
