@@ -6,6 +6,10 @@ clerk marks every cell where the foot could have landed, and calls the carts awa
 surround the giant make a small patch. Glasses in a huddle, or left to dry, make a large one that
 stops carts for nothing.
 
+Twice a day you can ring a house's dinner bell. If the giant is within 10 cells he comes and dances
+there, out of the carts' way, and the patch tells you which bells he's sure to hear. While a bell
+sounds its house shows `♪`, and the glass there has three times its usual error.
+
 A day lasts a minute, and a new farm is cleared each morning. Bring in 340 loads of hay by Sunday.
 
 ## Playing
@@ -20,6 +24,7 @@ It needs a UTF-8 terminal of at least 80 by 24, and is best with 256 colors.
 |-|-|
 | `a` to `l` | Walk to that house, and set a glass there or refill it |
 | `A` to `L` | Fetch that house's glass, to use it somewhere else |
+| `r` | List the dinner bells. A house's letter then sends you to ring there, and any other key goes back |
 | Backspace | Drop the last errand on your list |
 | Tab | Survey where the glasses you've planned would be sharp, and where vague |
 | Space | Start or pause the day. You can plan errands while it's paused |

@@ -1,5 +1,6 @@
 // Draws the page that the game opens with, and that ? brings back.
 import extra/tui { Frame }
+import ./bells
 import ./glasses
 import ./inks { write }
 import ./week
@@ -13,11 +14,16 @@ const story = """
   Glasses that surround him make a small patch, and glasses in a huddle or a
   row make a large one. A glass is timed to ±{glasses.fresh_error} ms, or ±{glasses.low_error} ms once it's low.
   A dry one is no use, and those on a yellow, sunny sill dry twice as fast.
+
+  A dinner bell draws him to its house, if he's within {bells.earshot} cells. You can ring
+  two a day, at different houses. While one sounds (♪), the glass there has
+  three times its usual error. The evening tells you whether he heard.
   """
 
 const keys = [
   ("a to l", "Walk to that house, and set a glass there or refill it"),
   ("A to L", "Fetch that house's glass, to use it somewhere else"),
+  ("r", "List the bells. A house's letter sends you to ring there"),
   ("Backspace", "Drop the last errand on your list"),
   ("Tab", "Survey where your glasses would be sharp, and where vague"),
   ("Space", "Start or pause the day"),
@@ -25,17 +31,17 @@ const keys = [
 
 pub fn draw(columns: Int, rows: Int) -> Frame {
   var frame = inks.blank_page(columns, rows)
-  write(edit frame, 19, 1, "((( ▆ )))", :water)
-  write(edit frame, 31, 1, "Footsteps in the Water Glass", :strong)
-  for at, line in story.lines() { write(edit frame, 3, 3 + at, line, :plain) }
+  write(edit frame, 19, 0, "((( ▆ )))", :water)
+  write(edit frame, 31, 0, "Footsteps in the Water Glass", :strong)
+  for at, line in story.lines() { write(edit frame, 3, 2 + at, line, :plain) }
 
   goal = "Farms spread every morning. Bring in {week.winter_needs} loads of hay by Sunday night."
-  write(edit frame, 3, 12, goal, :hay)
+  write(edit frame, 3, 15, goal, :hay)
   for at, (key, meaning) in keys {
-    write(edit frame, 5, 14 + at, key, :water)
-    write(edit frame, 17, 14 + at, meaning, :plain)
+    write(edit frame, 5, 17 + at, key, :water)
+    write(edit frame, 17, 17 + at, meaning, :plain)
   }
 
-  write(edit frame, 3, rows - 3, "Press any key to go to the valley.", :notice)
+  write(edit frame, 3, rows - 1, "Press any key to go to the valley.", :notice)
   frame
 }

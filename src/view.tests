@@ -212,6 +212,22 @@ test "help gives the timing errors and the goal" {
   expect player.sees("timed to ±70 ms, or ±140 ms once it's low") and player.sees("340 loads")
 }
 
+test "the help and the key line explain bells, and nothing is cut off" {
+  var player = Player.new()
+  player.press(each("", " "))
+  keys = player.screen().line(23)
+  expect keys.contains("r bell") and keys.trim_end().ends_with("q quit")
+  player.press("?")
+  for text in [
+    "draws him to its house, if he's within 10 cells. You can ring",
+    "List the bells. A house's letter sends you to ring there",
+    "Start or pause the day",
+    "Press any key",
+  ] {
+    expect player.sees(text)
+  }
+}
+
 test "quitting a week that's under way takes two q's in a row" {
   var player = Player.new()
   player.press(" ")

@@ -33,6 +33,8 @@ fn main() {
   wait_for(terminal, edit screen, "⌂a")
   terminal.add("dca ".bytes)
   wait_for(terminal, edit screen, "Patch of")
+  terminal.add("rd".bytes)
+  wait_for(terminal, edit screen, "♪d")
   terminal.add("qq".bytes)
 
   // Read to the end, since it can't end while the terminal's buffer is full.
