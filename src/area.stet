@@ -11,4 +11,9 @@ pub inline fn Area.of(is_member: fn(Cell) -> Bool) -> Area {
 
 pub fn Area.size(self) -> Int { @members.count(is_member => is_member) }
 
-pub fn Area.cells(self) -> List<Cell> { valley.all_cells.filter(cell => @has(cell)) }
+pub fn Area.cells(self) -> List<Cell> {
+  claim every cell: Cell { result.has(cell) == @has(cell) }
+
+  prove every cell: Cell { valley.all_cells[cell.index()] == cell }
+  valley.all_cells.filter(cell => @has(cell))
+}

@@ -33,21 +33,29 @@ pub spec fn Giant.forgot_bell(self, before: Giant) -> Bool {
 
 pub fn Giant.forget_bell(edit self) { @lure = none }
 
-// Whether this is where a step from `before` may leave him, as far as bells go.
-pub spec fn Giant.followed_lure(self, before: Giant) -> Bool {
-  lure = before.lure else return @lure is none
-  house = lure.house.cell
-  if before.cell.steps_to(house) == 1 {
-    @cell.steps_to(house) == 1 and match @lure {
-      none => lure.dance_left == 1
-      some(next) => next.house == lure.house and next.dance_left == lure.dance_left - 1
+spec fn can_step(from: Cell, to: Cell) -> Bool {
+  to.steps_to(from) == 1 and to.ground() is not :building
+}
+
+spec fn is_nearest_step(from: Cell, to: Cell, house: Sill) -> Bool {
+  every other: Cell {
+    if can_step(from, other) {
+      to.squared_distance_to(house.cell) <= other.squared_distance_to(house.cell)
     }
-  } else {
-    @lure == lure and every other: Cell {
-      if other.steps_to(before.cell) == 1 and other.ground() is not :building {
-        @cell.squared_distance_to(house) <= other.squared_distance_to(house)
-      }
-    }
+  }
+}
+
+// Whether this is how a step from `from` may leave him, if `drawn_by` was his lure before it.
+pub spec fn Giant.stepped(self, from: Cell, drawn_by: Lure?) -> Bool {
+  if not can_step(from, @cell) { return false }
+  lure = drawn_by else return @lure is none
+  if from.steps_to(lure.house.cell) != 1 {
+    return is_nearest_step(from, @cell, lure.house) and @lure == lure
+  }
+
+  @cell.steps_to(lure.house.cell) == 1 and match @lure {
+    none => lure.dance_left == 1
+    some(next) => next.house == lure.house and next.dance_left == lure.dance_left - 1
   }
 }
 
@@ -55,7 +63,7 @@ pub spec fn Giant.followed_lure(self, before: Giant) -> Bool {
 // destination more often than not.
 pub fn Giant.step(edit self, haunts: [Cell], edit rng: Rng) {
   claim @cell.steps_to(old @cell) == 1 and @cell.ground() is not :building
-  claim @followed_lure(old self)
+  claim @stepped(old @cell, old @lure)
 
   match @lure {
     none => @wander(haunts, edit rng)
@@ -66,6 +74,8 @@ pub fn Giant.step(edit self, haunts: [Cell], edit rng: Rng) {
 
 // The cells that he could step to. They're shuffled, so that chance settles any tie.
 fn Giant.footings(self, edit rng: Rng) -> List<Cell> {
+  claim every cell: Cell { result.has(cell) == can_step(@cell, cell) }
+
   var footings = @cell.touching().filter(cell => cell.ground() is not :building)
   rng.shuffle(edit footings)
   footings
@@ -85,6 +95,8 @@ fn Giant.wander(edit self, haunts: [Cell], edit rng: Rng) {
 }
 
 fn Giant.approach(edit self, house: Sill, edit rng: Rng) {
+  claim can_step(old @cell, @cell) and is_nearest_step(old @cell, @cell, house)
+
   @cell = @footings(edit rng).min_by(cell => cell.squared_distance_to(house.cell))
     else panic("no cell is hemmed in by buildings")
 }

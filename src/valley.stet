@@ -31,6 +31,9 @@ const around = [(-1, -1), (0, -1), (1, -1), (-1, 0), (1, 0), (-1, 1), (0, 1), (1
 // The cells that share a side or a corner with this one.
 pub fn Cell.touching(self) -> List<Cell> {
   claim every cell in result { cell.steps_to(self) == 1 }
+  claim every cell: Cell {
+    if cell.steps_to(self) == 1 { result.has(cell) }
+  }
 
   around.filter_map(((across, down)) => @shifted(across, down))
 }
