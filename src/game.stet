@@ -56,6 +56,15 @@ pub type Game {
   // glasses.
   claim every method { @hay.continues(old @hay) }
   claim every method except [sleep, begin_day] { @glasses.owned == (old @glasses).owned }
+  // No day has more than two rings, or two at one house, even once the errands are done.
+  claim @rings.size + @carrier.errands.count(errand => errand is :ring(_)) <= 2
+  claim every house: Sill { @rings_at(house) <= 1 }
+
+// Today's rings at this house, whether they've been rung or are still on the list.
+spec fn Game.rings_at(self, house: Sill) -> Int {
+  @rings.count(ring => ring.house == house)
+    + @carrier.errands.count(errand => errand == :ring(house))
+}
 
 // The same seed and the same keys at the same ticks give the same game.
 pub fn Game.new(seed: Int) -> Game {
@@ -130,9 +139,21 @@ pub fn Game.farms(self) -> List<Farm> { @carts.map(cart => cart.farm) }
 pub fn Game.is_built(self, sill: Sill) -> Bool { @wild_farms.all(farm => farm.sill != sill) }
 
 // How many more rings can be ordered today.
-pub fn Game.rings_left(self) -> Int { bells.rings_per_day - @rings.size - @carrier.planned_rings() }
+pub fn Game.rings_left(self) -> Int {
+  claim result + @rings.size + @carrier.errands.count(errand => errand is :ring(_)) == 2
+
+  bells.rings_per_day - @rings.size - @carrier.planned_rings()
+}
 
 pub fn Game.order(edit self, errand: Errand) {
+  // A ring is refused only for one of these three reasons.
+  claim if errand is :ring(house) {
+    succeeds
+      == (@is_built(house) and (old self).rings_left() > 0 and (old self).rings_at(house) == 0)
+  }
+
+  claim @carrier.errands == (old @carrier).errands + if succeeds { [errand] } else { [] }
+
   if not @is_built(errand.sill()) { fail Refusal.not_built }
   if errand is :ring(house) {
     if @rings_left() == 0 { fail Refusal.no_rings_left }
@@ -169,6 +190,17 @@ pub fn Game.tick(edit self) {
 
   // The clerk hears from the glasses as they stand on this tick, and from nothing else.
   claim @tracker.listened_to(@glasses, @rings, old @tracker)
+
+  // Every bell that's rung is recorded, and nothing else draws the giant or lets him go.
+  claim (old @rings).is_prefix_of(@rings) and @rings.size <= (old @rings).size + 1
+  claim @tracker.answered(@rings.get((old @rings).size), old @tracker)
+
+  // A bell is rung only as the first errand, from beside its house.
+  claim @rings_left() == (old self).rings_left()
+  claim if @rings.get((old @rings).size) is some(ring) {
+    (old @carrier).errands.first() == :ring(ring.house)
+      and @carrier.cell.steps_to(ring.house.cell) <= 1
+  }
 
   // No cart drives into the patch or the margin of the clerk's latest report.
   claim @carts.size == (old @carts).size
@@ -219,6 +251,7 @@ fn Game.run_errands(edit self) {
 }
 
 fn Game.follow_giant(edit self) {
+  claim @tracker.answered(none, old @tracker)
   claim @tracker.listened_to(@glasses, @rings, old @tracker)
   claim @surprises - old @surprises <= (old self).carts_at_risk()
   claim @hay.spilled - old @hay.spilled <= @surprises - old @surprises

@@ -3,7 +3,7 @@
 import random { Rng }
 import ./bells { Ring }
 import ./clerk { Report }
-import ./giant { Giant }
+import ./giant { Giant, Lure }
 import ./glasses { Glasses }
 import ./tremors { Millis, Tremor, explains, travel_time }
 import ./valley { Cell, Sill }
@@ -115,6 +115,30 @@ pub spec fn Tracker.listened_to(self, glasses: Glasses, rings: [Ring], before: T
     }
 }
 
+// Whether the giant has either stood still or taken one step, with `lure` as what draws him.
+spec fn Tracker.followed(self, lure: Lure?, before: Tracker) -> Bool {
+  if before.shaking is none and @shaking is not none {
+    @giant.stepped(before.giant.cell, lure)
+  } else {
+    @giant.cell == before.giant.cell and @giant.lure == lure
+  }
+}
+
+// All that one tick may do to the giant, if `rung` is the bell that was rung as it began. That bell
+// draws him exactly when he's within its earshot.
+pub spec fn Tracker.answered(self, rung: Ring?, before: Tracker) -> Bool {
+  ring = rung else return @followed(before.giant.lure, before)
+  lure: Lure? = if ring.was_heard {
+    Lure { house: ring.house, dance_left: 12 }
+  } else {
+    before.giant.lure
+  }
+
+  ring.rung_at == before.now
+    and ring.was_heard == bells.is_in_earshot(before.giant.cell, ring.house)
+    and @followed(lure, before)
+}
+
 pub fn Tracker.new(start: Cell, take rng: Rng) -> Tracker {
   prove explains(start, 0, [])
   Tracker {
@@ -128,7 +152,14 @@ pub fn Tracker.new(start: Cell, take rng: Rng) -> Tracker {
 }
 
 // Returns whether the giant hears it, which the screen mustn't show until evening.
-pub fn Tracker.ring_bell(edit self, house: Sill) -> Bool { @giant.hear_bell(house) }
+pub fn Tracker.ring_bell(edit self, house: Sill) -> Bool {
+  // Once the latest footstep has been timed, the clerk's advice is never wrong.
+  claim if @shaking is none {
+    clerk.advise(@report.warning.patch, house) != if result { :too_far } else { :sure }
+  }
+
+  @giant.hear_bell(house)
+}
 
 // Whether the giant has forgotten any bell, and all else is as it was.
 pub spec fn Tracker.has_slept(self, before: Tracker) -> Bool {
@@ -145,6 +176,7 @@ pub fn Tracker.sleep(edit self) { @giant.forget_bell() }
 pub fn Tracker.tick(edit self, glasses: Glasses, haunts: [Cell], rings: [Ring]) -> Event {
   claim @now == old @now + tick_millis
   claim @listened_to(glasses, rings, old self)
+  claim @answered(none, old self)
 
   // The giant moves only with a footstep, and every footstep is announced and then timed.
   claim match result {
