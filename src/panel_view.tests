@@ -84,11 +84,16 @@ fn fits_notes(cell: Cell, notes: [Note]) -> Bool {
 
 test "a player who works from the notes gets just the cells that the map highlights" {
   set_time_limit(120s)
+  rings_bells = each(false, true)
+  var errors = Set<Int>()
   watch_week(2, (_, screen) => {
     notes = read_notes(screen)
+    errors.extend(notes.map(note => note.error))
     expect valley.all_cells.filter(cell => screen.paper(cell) == :numbered(inks.Paper.patch.color))
       == valley.all_cells.filter(cell => fits_notes(cell, notes))
-  })
+  }, rings_bells)
+
+  expect errors.has(210) == rings_bells
 }
 
 test "the panel lists each glass with its water, and whether it's in the sun" {

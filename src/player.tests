@@ -44,13 +44,17 @@ pub fn Player.wait(edit self, time: Duration) {
 
 // Plays a week, and shows `check` the screen every three seconds, and whenever a cart is surprised.
 // Every glass is moved each morning and is then left alone, so some run low and some dry up.
-pub fn watch_week(seed: Int, check: fn(App, Screen)) {
+pub fn watch_week(seed: Int, check: fn(App, Screen), rings_bells: Bool = false) {
   var player = Player.new(seed: seed)
   for day in 0..7 {
     game = copy player.state.game
     built = Sill.all.filter(sill => game.is_built(sill))
     for sill in built { player.press("{sill.key.upper_ascii()}") }
     for at in 0..game.glasses.owned { player.press("{built[(day + at) % built.size].key}") }
+    if rings_bells {
+      for at in 0..2 { player.press("r{built[(day + at) % built.size].key}") }
+    }
+
     player.press(" ")
     while player.state.is_running() {
       surprises = player.state.game.tally().surprises

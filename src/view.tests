@@ -402,3 +402,13 @@ test "r does nothing in the evening" {
   player.press("rar\r")
   expect player.sees("Tuesday") and player.state.game.carrier.errands.is_empty()
 }
+
+test "the survey ignores a bell that's sounding" {
+  var player = Player.new(seed: 5)
+  player.press("bkj\t")
+  planned = player.backgrounds()
+  player.press("rj ")
+  while not player.state.game.carrier.errands.is_empty() { player.state.tick() }
+  player.press("\t")
+  expect player.sees("♪j") and player.backgrounds() == planned
+}
