@@ -1,7 +1,8 @@
 # Notes
 
 ## Open questions
-None.
+- Should a ripple end overnight? The evening shows the glass's level, as asked. The clock hasn't
+  moved by morning, so the ripple is drawn again until the day starts, as it always was.
 
 ## Rules that must always hold
 1. Bell or no bell, the patch is exactly the cells where one footstep could have made the recorded
@@ -53,7 +54,8 @@ None.
   if all of his patch is within it, "too far" if none is, and otherwise "maybe". The giant may have
   moved on by the time the bell is rung.
 - In the list of bells, a house's letter in either case orders a ring, whatever the clerk said. Any
-  other key just closes the list, except that `q` works as usual.
+  other key just closes the list, except that `q` and Ctrl-C work as usual. The map shows the patch
+  beside the list, and a survey that was open comes back afterward.
 - A ring is an errand that needs no water and no glass. Rings on the errand list count toward the
   day's two, and one that's still there at night counts toward the next day. Unused rings are lost.
   A third ring, a repeated house and an unbuilt one are refused.
@@ -63,6 +65,8 @@ None.
   that he hears replaces the earlier one, and he forgets it overnight.
 - A bell sounds for 8 seconds, or until evening, and its house is marked on the map. A tremor that
   reaches that house's glass meanwhile is timed to ±210 ms, or ±420 ms if the glass is low.
+- That mark takes the place of the glass's level or ripple, on the survey's map too, and keeps its
+  color. The panel still shows the level.
 - Whether he heard a bell is told only in the evening.
 - The goal is 340 loads on every seed. The other verdicts change at 260 and 380.
 - Nothing is saved. After Sunday, `n` starts the week with the next seed.

@@ -7,8 +7,8 @@ surround the giant make a small patch. Glasses in a huddle, or left to dry, make
 stops carts for nothing.
 
 Twice a day you can ring a house's dinner bell. If the giant is within 10 cells he comes and dances
-there, out of the carts' way, and the patch tells you which bells he's sure to hear. While a bell
-sounds its house shows `♪`, and the glass there has three times its usual error.
+there, and the clerk tells you from his patch which bells are near enough. While a bell sounds its
+house shows `♪`, and the glass there has three times its usual error.
 
 A day lasts a minute, and a new farm is cleared each morning. Bring in 340 loads of hay by Sunday.
 
@@ -48,7 +48,8 @@ depend on where he is, in four other ways:
   can be more exact than the recorded time.
 
 None of these decides which cells are in the patch. The hay that he flattens also changes later
-random choices, such as the sunny sills. In the evening his footprints are shown on purpose.
+random choices, such as the sunny sills. In the evening his footprints, and which bells he heard,
+are shown on purpose.
 
 ## What's proved
 
@@ -59,12 +60,26 @@ Each point ends with where its proof stops. Nothing is proved about the drawing 
   those records and nothing else. The margin is exactly the other cells within two steps of it. That
   the map shows them is only tested.
 - **The tremors.** From a footstep until the clerk reports, each wet glass that the shaking reaches
-  records one tremor, with its own place and error: ±70 ms, or ±140 ms in its last third. Nothing
+  records one tremor, with its own place and error: ±70 ms, or ±140 ms in its last third, and three
+  times that if the shaking arrives within 8 seconds after a ring at that house on that day. Nothing
   else is recorded, so a dry glass says nothing, and no sill is heard twice for one footstep. Each
   time is within its error. The clerk is handed just those tremors, as soon as there's no wet glass
   left to reach. That the times are spread over the whole error is only tested.
-- **The giant** is in the patch once his footstep has been timed, wherever the glasses stand. Until
-  then he's in the previous patch or its margin. That he keeps walking is only tested.
+- **The giant** is in the patch once his footstep has been timed, wherever the glasses stand, bell
+  or no bell. Until then he's in the previous patch or its margin. That he keeps walking is only
+  tested.
+- **A bell draws him** exactly when he's within 10 cells of it as it's rung. It then replaces any
+  earlier bell, and otherwise leaves him drawn as he was. Each step is to a touching cell that's
+  nearest the house and isn't a building, until he's beside it, and the next 12 are all beside it.
+  Only the end of that dance, or a night, lets him go. That he gets there, at his usual pace, and
+  how he wanders afterward, are only tested.
+- **The day's rings,** counting those on the errand list, are at most two, at different houses. A
+  ring is refused only for that, or for an unbuilt house. A bell is rung only as the first errand,
+  within a step of its house. That an ordered ring gets rung is only tested.
+- **The clerk's advice** depends on the patch and the house alone: "sure" if all of the patch is in
+  earshot, "too far" if none is, and otherwise "maybe". So from a report until the next footstep,
+  neither "sure" nor "too far" can be wrong. He may walk on before you reach the bell. That the list
+  shows this advice, for the patch on the map, is only tested.
 - **The clerk's notes** are in order of time, and allow exactly the same footsteps as the records
   do. Printing them in the panel is only tested.
 - **The carts.** On every tick, no cart drives into the patch or the margin of the clerk's latest
@@ -78,25 +93,29 @@ Each point ends with where its proof stops. Nothing is proved about the drawing 
 - **The glasses.** Each is in hand or on one sill, and only a morning's gift changes their number.
   Filling, fetching or drying one changes no other sill, and a night changes no sill. How fast they
   dry, and that errands end up as they were planned, are only tested.
-- **The footprints** that the game hands to the screen are none at all until evening, and the code
-  that draws the page can't tick a copy of the game. That the screen gets at the giant in no other
-  way than those above is only tested.
+- **The footprints** that the game hands to the screen are none at all until evening, and so are its
+  records of which bells he heard. The code that draws the page can't tick a copy of the game, or
+  ring a bell in one. That the screen gets at the giant in no other way than those above is only
+  tested.
 
 The proofs are about calls that return. They take on trust the few lines that say how far apart two
-cells are, whether a cell is in an area and how much water is on a sill, which are tested.
+cells are, whether a cell is in an area, whether a house is built and how much water is on a sill,
+which are tested.
 
 ## What's only tested
 
 - Every three seconds through a week of play, the map's marks and colors are read back cell by cell,
   and so are the header and the panel. A player who works from the printed notes gets just the
-  highlighted cells.
+  highlighted cells, with bells or without.
 - Two games with the giant in different places look the same on every daytime screen, so long as the
-  tremors, the hay, the carts and the false alarms are the same. That's tried on two pairs of games.
+  tremors, the hay, the carts and the false alarms are the same. That's tried on three pairs of
+  games, in one of which only one giant hears a bell.
 - The patch is read back from what's sent to a terminal with 256 colors, 16 or none. With 256 or 16,
   no mark has the color of its background.
 - The patch, and each cart's way out of it, are also compared with slow searches.
 - The counts of false alarms and surprises, the survey, the jug, the days, the news and the keys.
 - On one seed, spreading the glasses out reaches the goal, and keeping them in the village doesn't.
+- On two seeds, a week with no ring ends with the same counts as before the game had bells.
 
 ## What's checked as the game runs
 
@@ -104,5 +123,5 @@ The game stops with an error if one of these fails.
 
 - An errand can still be done when the player gets there, and there's a way to walk there.
 - The clock never ticks in the evening, and the village goes to bed only then.
-- Each morning has a farm left to clear, and the giant has a cell to step to.
+- Each morning has a farm left to clear, and the giant has a cell to step or dance to.
 - Arithmetic and indexes that the compiler can't prove safe.
