@@ -1,8 +1,9 @@
 # Notes
 
 ## Open questions
-- Should a ripple end overnight? The evening shows the glass's level, as asked. The clock hasn't
-  moved by morning, so the ripple is drawn again until the day starts, as it always was.
+- What should `!` do when the new order can't be carried out? After `A` and `d` with no glass in
+  hand, the fill at d needs the glass from a. Going ahead would take a glass that isn't there (rule
+  6), or lose an errand (rule 9). So for now `!` changes nothing, and the game says why.
 
 ## Rules that must always hold
 1. Bell or no bell, the patch is exactly the cells where one footstep could have made the recorded
@@ -16,6 +17,8 @@
 6. No glass is lost or doubled by moving it, and a dry glass tells the clerk nothing.
 7. A bell draws the giant exactly when he's within its earshot at the moment when it's rung.
 8. No day has more than two rings, or two at one house.
+9. `!` never adds an errand or drops one, and the errands that it passes keep their order.
+10. A week without `!` plays exactly as it did before the game had that key.
 
 ## Other rules
 - Shaking goes in a straight line at 40 ms a cell, rounded down to a whole millisecond, whatever is
@@ -42,10 +45,16 @@
 - There are three glasses on Monday, a fourth on Wednesday and a fifth on Saturday.
 - The jug fills three glasses. The player goes to the well unasked when it's empty, or when there
   are no errands. A fetched glass is emptied.
+- `!` works whenever errands can be ordered, and leaves the clock and an open survey as they are.
+  The player turns at the next step, but a fill still waits for water. It's refused with fewer than
+  two errands, or if some errand would then have no glass to set or to fetch. The day's screen gives
+  the key while two or more errands are listed.
+- `!` may move a fill past a fetch at the same house, or the reverse. That can change where the
+  glasses end up, which the survey shows, or leave the same fill on the list twice in a row.
 - The player takes a step every 150 ms, and a cart every 250 ms.
 - Nothing moves or dries overnight, during a pause, or while the window is too small. A glass that
-  was rippling is drawn so until the clock starts again, except that in the evening it shows its
-  level. Keys still work in a small window.
+  was rippling stays so during a pause. From evening until the next day's clock moves it shows its
+  level, and then what's left of the ripple. Keys still work in a small window.
 - The survey supposes that each glass is timed perfectly, so a real patch may be larger or smaller.
   Its grades ignore bells, and its legend leaves out the patch and the margin.
 - Without colors, a building, a field, a cart or the player is in reverse video while it's in the
