@@ -412,3 +412,22 @@ test "the survey ignores a bell that's sounding" {
   player.press("\t")
   expect player.sees("♪j") and player.backgrounds() == planned
 }
+
+// These counts were taken before the game had `!`.
+test "a week of fills, fetches, rings and Backspaces plays as it always has" {
+  set_time_limit(120s)
+  var player = Player.new(seed: 5)
+  for _ in 0..7 {
+    player.press(" ")
+    for keys in ["ajk", "rjAbc\x7f", "jkrd\x7f", "Barkj", "kaj"] {
+      player.press(keys)
+      for _ in 0..week.ticks_per_day / 5 { player.state.tick() }
+    }
+
+    player.press("\r")
+  }
+
+  expect player.state.game.is_over()
+  expect player.state.game.tally()
+    == week.Tally { delivered: 305, flattened: 48, spilled: 0, surprises: 0, false_alarms: 321 }
+}
