@@ -167,9 +167,10 @@ pub fn Game.drop_last_errand(edit self) { @carrier.drop_last_errand() }
 
 pub fn Game.is_sunny(self, sill: Sill) -> Bool { @today.sunny_sills.has(sill) }
 
-// The clock stops in the evening, which would otherwise leave a ripple frozen on the glass.
+// The clock stops from evening until the next day starts, which would otherwise leave a ripple
+// frozen on the glass.
 pub fn Game.is_rippling(self, sill: Sill) -> Bool {
-  not @is_evening() and @tracker.is_trembling(sill)
+  @today.ticks > 0 and not @is_evening() and @tracker.is_trembling(sill)
 }
 
 pub fn Game.is_sounding(self, house: Sill) -> Bool {

@@ -13,7 +13,7 @@ fn cart_mark(cart: carts.Cart, game: Game) -> Text {
 
 fn sill_mark(sill: Sill, game: Game) -> Text {
   water = game.glasses.water_at(sill) else return "⌂{sill.key}"
-  if game.tracker.is_trembling(sill) and not game.is_evening() { return "≈{sill.key}" }
+  if game.tracker.is_trembling(sill) and 0 < game.today.ticks < 1200 { return "≈{sill.key}" }
   if water == 0 { return "×{sill.key}" }
   "{"▁▂▃▄▅▆▇".char_list()[(water - 1) * 7 / 1200]}{sill.key}"
 }
@@ -147,10 +147,13 @@ test "the evening's map shows every footprint of the day, and the giant on the l
   }
 }
 
-test "a glass that's rippling as evening falls shows its level" {
+test "a glass that's rippling as evening falls shows its level until the next day starts" {
   var player = Player.new(seed: 5)
   player.press("abc ")
   while player.state.is_running() { player.state.tick() }
+
+  // The evening, the morning, and the morning's survey and list of bells.
+  player.press(each("", "\r", "\r\t", "\rr"))
   game = copy player.state.game
   screen = player.screen()
   for sill in [Sill.bakery, :chapel, :inn] {
@@ -158,6 +161,16 @@ test "a glass that's rippling as evening falls shows its level" {
     expect screen.rows[1 + sill.cell.y][2 * sill.cell.x].style.color
       == :numbered(Ink.low_water.color)
   }
+}
+
+test "a ripple goes on once the next day starts, and stays through a pause" {
+  var player = Player.new(seed: 5)
+  player.press("abc ")
+  while player.state.is_running() { player.state.tick() }
+  player.press("\r ")
+  player.wait(50ms)
+  player.press(each("", " ", "\t"))
+  expect player.screen().mark(Sill.inn.cell) == "≈c"
 }
 
 test "a house is marked for the 8 seconds that its bell sounds, with a glass or without" {
