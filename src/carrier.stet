@@ -31,6 +31,9 @@ pub type Refusal =
   | no_rings_left
   | already_rung
 
+// Why the last errand can't go first. `no_glass_for` has the errand that would then be impossible.
+pub type Obstacle = too_few_errands | no_glass_for(Errand)
+
 pub type Carrier {
   pub readonly cell: Cell = Cell { x: valley.well.x, y: valley.well.y + 1 },
   pub readonly jug: Size = jug_size,
@@ -70,6 +73,20 @@ pub fn Carrier.order(edit self, errand: Errand, glasses: Glasses) {
 // Only the last errand can be dropped, since a later one may need the glass that another fetches.
 pub fn Carrier.drop_last_errand(edit self) { _ = @errands.pop() }
 
+// Moves the last errand to the front, unless that would leave some errand without its glass.
+pub fn Carrier.put_last_errand_first(edit self, glasses: Glasses) {
+  if @errands.size < 2 { fail Obstacle.too_few_errands }
+
+  last = @errands.size - 1
+  reordered = [@errands[last]] + @errands[..last]
+  var planned = glasses
+  for errand in reordered {
+    if not errand.apply(edit planned) { fail Obstacle.no_glass_for(errand) }
+  }
+
+  @errands = reordered
+}
+
 // Does the next errand if its sill is in reach, or else takes a step. With an empty jug, or nothing
 // to do, the carrier goes to the well. Returns the errand that was done, if any.
 pub fn Carrier.take_turn(edit self, edit glasses: Glasses) -> Errand? {
@@ -86,7 +103,7 @@ pub fn Carrier.take_turn(edit self, edit glasses: Glasses) -> Errand? {
     return none
   }
 
-  if not errand.apply(edit glasses) { panic("an errand is checked when it's ordered") }
+  if not errand.apply(edit glasses) { panic("errands are checked as the list is made") }
   if errand is :fill(_) { @jug -= 1 }
   @errands.remove(0)
 }

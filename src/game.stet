@@ -165,6 +165,8 @@ pub fn Game.order(edit self, errand: Errand) {
 
 pub fn Game.drop_last_errand(edit self) { @carrier.drop_last_errand() }
 
+pub fn Game.put_last_errand_first(edit self) { @carrier.put_last_errand_first(@glasses) }
+
 pub fn Game.is_sunny(self, sill: Sill) -> Bool { @today.sunny_sills.has(sill) }
 
 // The clock stops from evening until the next day starts, which would otherwise leave a ripple
