@@ -1,6 +1,6 @@
 // What each key does, and the state that belongs to the screen and not to the valley.
 import extra/tui { Key }
-import ./carrier { Errand, Refusal }
+import ./carrier { Errand, Obstacle, Refusal }
 import ./game { Game }
 import ./survey { Survey }
 import ./tremors { Millis }
@@ -77,6 +77,7 @@ fn App.play(edit self, key: Key) {
       if @stage is :working { @stage = :paused }
     }
     :backspace => @game.drop_last_errand()
+    :char('!') => @put_last_errand_first()
     :char('r') => @interruption = :choose_bell
     :char(letter) => if errand_for(letter) is some(errand) { @order(errand) }
     else => {}
@@ -115,10 +116,16 @@ pub fn keys_for(errand: Errand) -> Text {
 }
 
 fn App.order(edit self, errand: Errand) {
-  @game.order(errand) catch refusal {
-    @refusal = explain(refusal, errand.sill())
-    @refused_at = @game.tracker.now
-  }
+  @game.order(errand) catch refusal { @refuse(explain(refusal, errand.sill())) }
+}
+
+fn App.put_last_errand_first(edit self) {
+  @game.put_last_errand_first() catch obstacle { @refuse(explain_obstacle(obstacle)) }
+}
+
+fn App.refuse(edit self, take reason: Text) {
+  @refusal = reason
+  @refused_at = @game.tracker.now
 }
 
 fn explain(refusal: Refusal, sill: Sill) -> Text {
@@ -129,5 +136,15 @@ fn explain(refusal: Refusal, sill: Sill) -> Text {
     :nothing_to_fetch => "There will be no glass to fetch from {sill.key}."
     :no_rings_left => "No rings left. A day allows two, counting those on your list."
     :already_rung => "The bell at {sill.key} has already been rung today."
+  }
+}
+
+fn explain_obstacle(obstacle: Obstacle) -> Text {
+  match obstacle {
+    :too_few_errands => "It takes two or more errands to put the last one first."
+    :no_glass_for(errand) => {
+      purpose = if errand is :fetch(_) { "fetch from" } else { "set at" }
+      "That can't go first. There would be no glass to {purpose} {errand.sill().key}."
+    }
   }
 }

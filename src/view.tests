@@ -271,6 +271,7 @@ type Move =
   | space
   | tab
   | undo
+  | put_first
   | enter
   | help
   | wait(u8)
@@ -304,6 +305,7 @@ test "whatever is played, carts keep out of the zone" (seed: Int, moves: Moves) 
       :space => player.press(" ")
       :tab => player.press("\t")
       :undo => player.press("\x7f")
+      :put_first => player.press("!")
       :enter => player.press("\r")
       :help => player.press("?")
       :wait(ticks) => for _ in 0..4 * Int(ticks) { player.tick_and_check() }
@@ -390,7 +392,7 @@ test "any other key just closes the list of bells" {
 
   // The last five are Escape, Down, Ctrl-A, Alt-A and Shift-Tab.
   player.press(
-    each("z", "r", "?", " ", "\t", "\r", "\x7f", "\x1b", "\x1b[B", "\x01", "\x1ba", "\x1b[Z")
+    each("z", "r", "!", "?", " ", "\t", "\r", "\x7f", "\x1b", "\x1b[B", "\x01", "\x1ba", "\x1b[Z")
   )
   expect player.screen() == before
 }

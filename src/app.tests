@@ -1,0 +1,160 @@
+// These tests play `!`, which puts the last errand first, through the keys and the screen.
+import ./player { Player }
+
+// The keys of the errands on the list.
+fn Player.errands(self) -> Text {
+  @state.game.carrier.errands.map(errand => keys_for(errand)).join(" ")
+}
+
+// Runs the clock until the first errand is done.
+fn Player.finish_errand(edit self) {
+  size = @state.game.carrier.errands.size
+  while @state.game.carrier.errands.size == size {
+    expect @state.is_running()
+    @state.tick()
+  }
+}
+
+fn Player.sills_with_glass(self) -> List<Sill> {
+  Sill.all.filter(sill => @state.game.glasses.water_at(sill) is not none)
+}
+
+fn Player.has_just_filled(self, sill: Sill) -> Bool { @state.game.glasses.water_at(sill) == 1200 }
+
+// The day is running, with glasses on a, j and k, and the jug is empty.
+fn with_glasses_set() -> Player {
+  var player = Player.new(seed: 5)
+  player.press("ajk ")
+  for _ in 0..3 { player.finish_errand() }
+
+  // The way from a to j passes the well, so there's still water for one glass.
+  player.press("k")
+  player.finish_errand()
+  player
+}
+
+test "a ring that's put first is rung before any glass is set" {
+  var player = Player.new(seed: 5)
+  player.press("abrj!")
+  expect player.screen().section("YOUR ERRANDS")[1..]
+    == ["Ring bell at j Juniper", "then a b", "1 ring left today"]
+
+  player.wait(1s)
+  expect player.state.stage is :morning and player.state.game.tracker.now == 0
+  player.press(" ")
+  player.finish_errand()
+  expect player.sees("♪j") and player.sills_with_glass() == []
+  player.finish_errand()
+  expect player.sills_with_glass() == [:bakery]
+  player.finish_errand()
+  expect player.sills_with_glass() == [:bakery, :chapel]
+}
+
+test "Backspace drops whichever errand is last after !" {
+  var player = Player.new(seed: 5)
+  player.press("abrj!\x7f")
+  expect player.errands() == "rj a" and player.sees("1 ring left today")
+}
+
+test "each ! moves the errand that's then last, and the survey stays open with the same grades" {
+  var player = Player.new(seed: 5)
+  player.press("ajk\t")
+  survey = copy player.state.survey
+  for (first, later) in [("k Kestrel", "a j"), ("j Juniper", "k a"), ("a Bakery", "j k")] {
+    player.press("!")
+    expect player.screen().section("YOUR ERRANDS")[1..3] == ["Fill {first}", "then {later}"]
+    expect player.sees("SURVEY") and player.state.survey == survey
+  }
+}
+
+test "the survey follows a ! that changes where the glasses end up" {
+  var player = with_glasses_set(), twin = with_glasses_set()
+  player.press("aA\t")
+  without_bakery = copy player.state.survey
+  player.press("!")
+  twin.press("Aa\t")
+  expect player.screen() == twin.screen() and player.state.survey != without_bakery
+}
+
+test "! changes nothing and says why, if there are too few errands or one would have no glass" {
+  (keys, reason) = each(
+    ("", "It takes two or more errands to put the last one first."),
+    ("a", "It takes two or more errands to put the last one first."),
+    ("aA", "That can't go first. There would be no glass to fetch from a."),
+    ("abcAd", "That can't go first. There would be no glass to set at c."),
+  )
+
+  var player = Player.new(seed: 5)
+  player.press(keys + each("", " ", "  ", "\t"))
+  before = player.screen()
+  errands = player.errands()
+  player.press("!")
+  expect player.sees(reason) and player.errands() == errands
+  player.press("z")
+  expect player.screen() == before
+}
+
+test "the reason that ! did nothing stays for three seconds" {
+  var player = with_glasses_set()
+  player.press("!")
+  player.wait(2950ms)
+  expect player.sees("It takes two")
+  player.wait(50ms)
+  expect not player.sees("It takes two")
+}
+
+test "! only closes the list of bells, the help or the question before quitting" {
+  var player = Player.new(seed: 5)
+  (before_it, opener) = each(("", "r"), ("", "?"), (" ", "q"))
+  player.press("ab" + before_it)
+  player.wait(50ms)
+  before = player.screen()
+  player.press(opener)
+  expect player.screen() != before
+  player.press("!")
+  expect player.screen() == before and player.errands() == "a b"
+}
+
+test "on the way to the well, the player turns to ring with an empty jug, and then goes on" {
+  var player = with_glasses_set()
+  player.press("ak")
+  player.wait(450ms)
+  expect player.sees("Get water for a Bakery")
+  player.press("rj!")
+  expect player.state.is_running()
+  player.finish_errand()
+  expect player.sees("♪j") and player.sees("jug ○○○") and player.errands() == "a k"
+  player.finish_errand()
+  expect player.has_just_filled(:bakery) and player.sees("jug ●●○")
+  player.finish_errand()
+  expect player.has_just_filled(:kestrel)
+}
+
+test "a fetch goes ahead of two refills, and the day stays paused" {
+  var player = with_glasses_set()
+  player.press(" jkA!")
+  expect player.screen().section("YOUR ERRANDS")[1..3] == ["Fetch a Bakery", "then j k"]
+  expect player.sees("Paused") and not player.state.is_running()
+  player.press(" ")
+  player.finish_errand()
+  for sill in [Sill.juniper, :kestrel] {
+    player.finish_errand()
+    expect player.has_just_filled(sill)
+  }
+
+  expect player.sills_with_glass() == [:juniper, :kestrel] and player.sees("1 in hand")
+}
+
+test "! does nothing in the evening, and the morning has the old order and no ripple" {
+  var player = Player.new(seed: 5)
+  player.press("abc ")
+  for _ in 0..1199 { player.state.tick() }
+  player.press("ab")
+  player.state.tick()
+  expect player.state.stage is :evening and player.state.game.tracker.is_trembling(:inn)
+  evening = player.screen()
+  player.press("!")
+  expect player.screen() == evening
+  player.press("\r" + each("", "\t"))
+  expect player.errands() == "a b" and player.screen().mark(Sill.inn.cell) == "▁c"
+}
