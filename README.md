@@ -25,6 +25,7 @@ It needs a UTF-8 terminal of at least 80 by 24, and is best with 256 colors.
 | `a` to `l` | Walk to that house, and set a glass there or refill it |
 | `A` to `L` | Fetch that house's glass, to use it somewhere else |
 | `r` | List the dinner bells. A house's letter then sends you to ring there, and any other key goes back |
+| `!` | Move the last errand on your list to the front, so `rj!` rings Juniper's bell now. It's refused if some errand would then have no glass to set or fetch |
 | Backspace | Drop the last errand on your list |
 | Tab | Survey where the glasses you've planned would be sharp, and where vague |
 | Space | Start or pause the day. You can plan errands while it's paused |

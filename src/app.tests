@@ -154,7 +154,7 @@ test "! does nothing in the evening, and the morning has the old order and no ri
   expect player.state.stage is :evening and player.state.game.tracker.is_trembling(:inn)
   evening = player.screen()
   player.press("!")
-  expect player.screen() == evening
+  expect player.screen() == evening and not player.sees("! urgent")
   player.press("\r" + each("", "\t"))
   expect player.errands() == "a b" and player.screen().mark(Sill.inn.cell) == "▁c"
 }

@@ -24,6 +24,7 @@ const keys = [
   ("a to l", "Walk to that house, and set a glass there or refill it"),
   ("A to L", "Fetch that house's glass, to use it somewhere else"),
   ("r", "List the bells. A house's letter sends you to ring there"),
+  ("!", "Move the last errand on your list to the front, if it's urgent"),
   ("Backspace", "Drop the last errand on your list"),
   ("Tab", "Survey where your glasses would be sharp, and where vague"),
   ("Space", "Start or pause the day"),
@@ -36,10 +37,10 @@ pub fn draw(columns: Int, rows: Int) -> Frame {
   for at, line in story.lines() { write(edit frame, 3, 2 + at, line, :plain) }
 
   goal = "Farms spread every morning. Bring in {week.winter_needs} loads of hay by Sunday night."
-  write(edit frame, 3, 15, goal, :hay)
+  write(edit frame, 3, 14, goal, :hay)
   for at, (key, meaning) in keys {
-    write(edit frame, 5, 17 + at, key, :water)
-    write(edit frame, 17, 17 + at, meaning, :plain)
+    write(edit frame, 5, 16 + at, key, :water)
+    write(edit frame, 17, 16 + at, meaning, :plain)
   }
 
   write(edit frame, 3, rows - 1, "Press any key to go to the valley.", :notice)

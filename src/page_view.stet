@@ -14,6 +14,9 @@ pub const rows = 24
 const panel_column = map_view.columns + 1
 const news_row = rows - 3
 
+// The key line is full, so this goes above its right end, where no news reaches.
+const urgent_key_help = "! urgent"
+
 pub fn draw(state: App, has_colors: Bool) -> Frame {
   if state.interruption == :help { return help_view.draw(columns, rows) }
 
@@ -35,6 +38,10 @@ pub fn draw(state: App, has_colors: Bool) -> Frame {
   frame.put_frame(0, news_row - 1, map_view.draw_legend(columns, legend))
   for at, line in news.lines(state) { write(edit frame, 0, news_row + at, line.text, line.ink) }
   write(edit frame, 0, rows - 1, key_help(state), :faint)
+  if shows_urgent_key(state) {
+    write(edit frame, columns - urgent_key_help.size, rows - 2, urgent_key_help, :faint)
+  }
+
   frame
 }
 
@@ -44,6 +51,10 @@ fn draw_header(edit frame: Frame, game: Game) {
   write(edit frame, 10, 0, daylight, :plain)
   write(edit frame, 30, 0, "Hay in the barn {game.tally().delivered}/{week.winter_needs}", :hay)
   write(edit frame, panel_column, 0, "False alarms {game.tally().false_alarms}", :notice)
+}
+
+fn shows_urgent_key(state: App) -> Bool {
+  state.stage is not :evening and state.interruption is none and state.game.carrier.errands.size > 1
 }
 
 fn key_help(state: App) -> Str {

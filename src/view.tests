@@ -228,6 +228,38 @@ test "the help and the key line explain bells, and nothing is cut off" {
   }
 }
 
+test "the help gives !, and still has room for the story, the goal and every other key" {
+  var player = Player.new()
+  player.press("?")
+  screen = player.screen()
+  lines = [13, 14, 16, 19, 22, 23].map(row => screen.line(row).words().list().join(" "))
+  expect lines == [
+    "three times its usual error. The evening tells you whether he heard.",
+    "Farms spread every morning. Bring in 340 loads of hay by Sunday night.",
+    "a to l Walk to that house, and set a glass there or refill it",
+    "! Move the last errand on your list to the front, if it's urgent",
+    "Space Start or pause the day",
+    "Press any key to go to the valley.",
+  ]
+}
+
+test "the day's screen gives ! while it has two errands to work on" {
+  var player = Player.new()
+  player.press("a" + each("", " ", "  ", "\t"))
+  expect not player.sees("! urgent")
+  player.press("b")
+  expect player.screen().line(22).ends_with("  ! urgent")
+  player.press("r")
+  expect not player.sees("! urgent")
+}
+
+test "the mention of ! hides none of the longest news" {
+  var player = Player.new()
+  player.press("abcd")
+  expect player.screen().line(22)
+    == "No glass to spare. Fetch one first, with Shift and its sill's letter.   ! urgent"
+}
+
 test "quitting a week that's under way takes two q's in a row" {
   var player = Player.new()
   player.press(" ")

@@ -31,7 +31,9 @@ fn main() {
   wait_for(terminal, edit screen, "Footsteps in the Water Glass")
   terminal.add("\r".bytes)
   wait_for(terminal, edit screen, "⌂a")
-  terminal.add("dca ".bytes)
+  terminal.add("cad!".bytes)
+  wait_for(terminal, edit screen, "then c a")
+  terminal.add(" ".bytes)
   wait_for(terminal, edit screen, "Patch of")
   terminal.add("rd".bytes)
   wait_for(terminal, edit screen, "♪d")
