@@ -23,6 +23,25 @@ fn Errand.apply(self, edit glasses: Glasses) -> Bool {
   }
 }
 
+// Whether each errand in turn would find a glass to set, refill or fetch.
+pub spec fn has_glass_for_each(errands: [Errand], glasses: Glasses) -> Bool {
+  if errands.is_empty() { return true }
+  var after = glasses
+  match errands[0] {
+    :fill(sill) => {
+      if glasses.water_at(sill) is none and glasses.in_hand == 0 { return false }
+      _ = after.fill(sill)
+    }
+    :fetch(sill) => {
+      if glasses.water_at(sill) is none { return false }
+      _ = after.fetch(sill)
+    }
+    :ring(_) => {}
+  }
+
+  has_glass_for_each(errands[1..], after)
+}
+
 pub type Refusal =
   | not_built
   | already_planned
@@ -80,7 +99,9 @@ pub fn Carrier.put_last_errand_first(edit self, glasses: Glasses) {
   last = @errands.size - 1
   reordered = [@errands[last]] + @errands[..last]
   var planned = glasses
-  for errand in reordered {
+  for at, errand in reordered {
+    invariant has_glass_for_each(reordered[at..], planned) == has_glass_for_each(reordered, glasses)
+
     if not errand.apply(edit planned) { fail Obstacle.no_glass_for(errand) }
   }
 

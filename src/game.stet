@@ -165,7 +165,22 @@ pub fn Game.order(edit self, errand: Errand) {
 
 pub fn Game.drop_last_errand(edit self) { @carrier.drop_last_errand() }
 
-pub fn Game.put_last_errand_first(edit self) { @carrier.put_last_errand_first(@glasses) }
+pub fn Game.put_last_errand_first(edit self) {
+  spec before = old @carrier.errands
+  spec reordered = before.last_items(1) + before.first_items(max(before.size - 1, 0))
+  claim succeeds == (before.size >= 2 and carrier.has_glass_for_each(reordered, @glasses))
+  claim @carrier.errands == if succeeds { reordered } else { before }
+
+  // No errand is added or dropped, and nothing changes but their order.
+  claim every errand: Errand {
+    @carrier.errands.count(other => other == errand) == before.count(other => other == errand)
+  }
+
+  claim @carrier.cell == old @carrier.cell and @carrier.jug == old @carrier.jug
+  claim identical(self, Game { ..old self, carrier: @carrier })
+
+  @carrier.put_last_errand_first(@glasses)
+}
 
 pub fn Game.is_sunny(self, sill: Sill) -> Bool { @today.sunny_sills.has(sill) }
 
