@@ -77,6 +77,10 @@ Each point ends with where its proof stops. Nothing is proved about the drawing 
 - **The day's rings,** counting those on the errand list, are at most two, at different houses. A
   ring is refused only for that, or for an unbuilt house. A bell is rung only as the first errand,
   within a step of its house. That an ordered ring gets rung is only tested.
+- **Putting an errand first** moves the last errand to the front, adds and drops none, keeps the
+  others in order, and changes nothing else in the valley. It's refused, and changes nothing at all,
+  exactly when there are fewer than two errands or some errand would then have no glass to set or
+  fetch. That `!` asks for it, and that the player turns at the next step, are only tested.
 - **The clerk's advice** depends on the patch and the house alone: "sure" if all of the patch is in
   earshot, "too far" if none is, and otherwise "maybe". So from a report until the next footstep,
   neither "sure" nor "too far" can be wrong. He may walk on before you reach the bell. That the list
@@ -116,7 +120,8 @@ which are tested.
 - The patch, and each cart's way out of it, are also compared with slow searches.
 - The counts of false alarms and surprises, the survey, the jug, the days, the news and the keys.
 - On one seed, spreading the glasses out reaches the goal, and keeping them in the village doesn't.
-- On two seeds, a week with no ring ends with the same counts as before the game had bells.
+- On two seeds, a week with no ring ends with the same counts as before the game had bells. On
+  one, a week of fills, fetches and rings with no `!` ends as it did before the game had that key.
 
 ## What's checked as the game runs
 
