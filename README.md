@@ -121,7 +121,7 @@ which are tested.
 - The counts of false alarms and surprises, the survey, the jug, the days, the news and the keys.
 - On one seed, spreading the glasses out reaches the goal, and keeping them in the village doesn't.
 - On two seeds, a week with no ring ends with the same counts as before the game had bells. On
-  one, a week of fills, fetches and rings with no `!` ends as it did before the game had that key.
+  one, a week of fills, fetches and rings has the same counts as before the game had `!`.
 
 ## What's checked as the game runs
 
