@@ -54,58 +54,56 @@ are shown on purpose.
 
 ## What's proved
 
-Each point ends with where its proof stops. Nothing is proved about the drawing or the keys.
+Each point says where its proof stops. The proofs cover the game behind the screen. That each key
+does its job, and that the screen shows the right patch, notes, advice and score, are only tested.
 
 - **The patch** is exactly the cells where a footstep, at some moment, would have made all the
   recorded times within their errors, with shaking that covers a cell in 40 ms. So it depends on
-  those records and nothing else. The margin is exactly the other cells within two steps of it. That
-  the map shows them is only tested.
+  those records and nothing else. The margin is exactly the other cells within two steps of it.
 - **The tremors.** From a footstep until the clerk reports, each wet glass that the shaking reaches
-  records one tremor, with its own place and error: ±70 ms, or ±140 ms in its last third, and three
-  times that if the shaking arrives within 8 seconds after a ring at that house on that day. Nothing
-  else is recorded, so a dry glass says nothing, and no sill is heard twice for one footstep. Each
-  time is within its error. The clerk is handed just those tremors, as soon as there's no wet glass
-  left to reach. That the times are spread over the whole error is only tested.
+  records one time, which is right to within that glass's error. The error is ±70 ms, or ±140 ms in
+  the last third of the water. It's tripled for 8 seconds after that house's bell is rung, or until
+  the day ends. Nothing else is recorded, so a dry glass says nothing. The clerk is handed just
+  those tremors, as soon as there's no wet glass left to reach. That the times are spread over the
+  whole error is only tested.
 - **The giant** is in the patch once his footstep has been timed, wherever the glasses stand, bell
   or no bell. Until then he's in the previous patch or its margin. That he keeps walking is only
   tested.
-- **A bell draws him** exactly when he's within 10 cells of it as it's rung. It then replaces any
-  earlier bell, and otherwise leaves him drawn as he was. Each step is to a touching cell that's
-  nearest the house and isn't a building, until he's beside it, and the next 12 are all beside it.
-  Only the end of that dance, or a night, lets him go. That he gets there, at his usual pace, and
-  how he wanders afterward, are only tested.
+- **A bell draws him** exactly when he's within 10 cells of it as it's rung. A bell that he hears
+  replaces any earlier one, and one that he doesn't hear changes nothing for him. He steps to the
+  touching cell that's nearest the house, never onto a building, until he's beside the house. Then
+  he dances beside it for 12 steps. The end of that dance, or a night, sets him wandering again.
+  That he gets there, at his usual pace, and how he wanders afterward, are only tested.
 - **The day's rings,** counting those on the errand list, are at most two, at different houses. A
   ring is refused only for that, or for an unbuilt house. A bell is rung only as the first errand,
   within a step of its house. That an ordered ring gets rung is only tested.
 - **Putting an errand first** moves the last errand to the front, adds and drops none, keeps the
   others in order, and changes nothing else in the valley. It's refused, and changes nothing at all,
   exactly when there are fewer than two errands or some errand would then have no glass to set or
-  fetch. That `!` asks for it, and that the player turns at the next step, are only tested.
+  fetch. That the player turns at the next step is only tested.
 - **The clerk's advice** depends on the patch and the house alone: "sure" if all of the patch is in
   earshot, "too far" if none is, and otherwise "maybe". So from a report until the next footstep,
-  neither "sure" nor "too far" can be wrong. He may walk on before you reach the bell. That the list
-  shows this advice, for the patch on the map, is only tested.
-- **The clerk's notes** are in order of time, and allow exactly the same footsteps as the records
-  do. Printing them in the panel is only tested.
-- **The carts.** On every tick, no cart drives into the patch or the margin of the clerk's latest
-  report, or from the margin into the patch. On its turn, a cart that's inside them is called away,
-  unless it's frightened. A cart that's outside them when a foot lands isn't surprised. Carts that
-  never moved would keep these rules too: that they get clear, and bring in hay, is only tested.
+  neither "sure" nor "too far" can be wrong. He may walk on before you reach the bell.
+- **The clerk's notes** are in order of time, and allow exactly the same footsteps as the records.
+- **The carts.** No cart drives from a clear cell into the latest patch or its margin, or from the
+  margin into the patch. A cart that's on a clear cell when a foot lands isn't surprised. One that's
+  caught in the patch or the margin is called away at its next move, unless it's still stopped by a
+  surprise, and he may surprise it before it gets out. Carts that never moved would keep these rules
+  too: that they get clear, and bring in hay, is only tested.
 - **The hay.** The stacks that were raised equal those standing, loaded, in the barn, flattened and
-  spilled. No tick, errand or night lowers the count of those raised, delivered, flattened or
-  spilled. On its turn a cart delivers only beside the barn. Which stack is loaded or flattened, and
-  that each load is on a cart on the map, are only tested.
+  spilled. The week's counts of those raised, delivered, flattened and spilled never go down. A cart
+  delivers only beside the barn. That the score is just what the carts delivered, which stack is
+  loaded or flattened, and that each load is on a cart on the map, are only tested.
 - **The glasses.** Each is in hand or on one sill, and only a morning's gift changes their number.
   Filling, fetching or drying one changes no other sill, and a night changes no sill. How fast they
-  dry, and that errands end up as they were planned, are only tested.
-- **The footprints** that the game hands to the screen are none at all until evening, and so are its
-  records of which bells he heard. The code that draws the page can't tick a copy of the game, or
-  ring a bell in one. That the screen gets at the giant in no other way than those above is only
-  tested.
+  dry, that the player has to walk to them, and that errands end up as planned, are only tested.
+- **The footprints,** and which bells he heard, are kept from the screen until evening. That they're
+  where he really stepped is only tested. So is that the screen never looks ahead in the game, and
+  gives him away only in the four ways above.
 
-The proofs are about calls that return. They take on trust the few lines that say how far apart two
-cells are, whether a cell is in an area, whether a house is built and how much water is on a sill,
-which are tested.
+The proofs don't rule out that the game hangs, or stops with an error. They also rely on a few lines
+that are only tested: how far apart two cells are, whether a cell is in an area, which cells are
+buildings, whether a house is built and how much water is on a sill.
 
 ## What's only tested
 
