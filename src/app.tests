@@ -1,4 +1,4 @@
-// These tests play `!`, which puts the last errand first, through the keys and the screen.
+// These tests play `!`, which puts an errand first, through the keys and the screen.
 import ./player { Player }
 
 // The keys of the errands on the list.
@@ -157,4 +157,73 @@ test "! does nothing in the evening, and the morning has the old order and no ri
   expect player.screen() == evening and not player.sees("! urgent")
   player.press("\r" + each("", "\t"))
   expect player.errands() == "a b" and player.screen().mark(Sill.inn.cell) == "▁c"
+}
+
+test "! after an order that's already listed puts that errand first" {
+  (keys, errands, rings) = each(
+    ("ajkj!", "j a k", "2 rings left"),
+    ("ajkj!!", "k j a", "2 rings left"),
+    ("abrjkrj!", "rj a b k", "1 ring left"),
+    // This ring is refused because there are none left, but it's listed.
+    ("rjrkabrk!", "rk rj a b", "0 rings left"),
+    // Of two copies, the last moves.
+    ("aAabca!", "a a A b c", "2 rings left"),
+  )
+
+  var player = Player.new(seed: 5)
+  player.press(keys)
+  expect player.errands() == errands and player.sees(rings) and player.sees("Plan your errands.")
+}
+
+test "! after a refused order moves nothing else, and the screen says why" {
+  (keys, errands, reason) = each(
+    ("ajka!", "a j k", "That errand is already first."),
+    ("aa!", "a", "That errand is already first."),
+    ("aAbA!", "a A b", "That can't go first. There would be no glass to fetch from a."),
+    ("rjrkabrc!", "rj rk a b", "No rings left"),
+    ("ajkb!", "a j k", "No glass to spare"),
+    ("abe!", "a b", "Nobody lives at e yet"),
+    // A fill at b is listed, but that isn't why this one is refused.
+    ("abBjkrjb!", "a b B j k rj", "No glass to spare"),
+  )
+
+  var player = Player.new(seed: 5)
+  player.press(keys)
+  expect player.errands() == errands and player.sees(reason)
+}
+
+test "only the very next key concerns a refused order" {
+  var player = Player.new(seed: 5)
+
+  // The last is Ctrl-A.
+  player.press("abe" + each("!", "z", "\t", "?z", "\x01") + "!")
+  expect player.errands() == "b a" and not player.sees("Nobody lives")
+}
+
+test "! concerns a refused order for the three seconds that the refusal shows" {
+  (time, errands) = each((2950ms, "k a"), (3s, "a k"))
+  var player = with_glasses_set()
+  player.press("kae")
+  player.wait(time)
+  player.press("!")
+  expect player.errands() == errands
+  player.wait(50ms)
+  expect not player.sees("Nobody lives")
+}
+
+test "! moves nothing if the errand has been done since it was refused, and the day runs on" {
+  (keys, order, refusal, errands) =
+    each(("ajk", "a", "already on your list", "j k"), ("rdjrk", "rd", "No rings left", "j rk"))
+
+  var player = Player.new(seed: 5)
+  player.press(keys + " ")
+  player.wait(300ms)
+  player.press(order)
+  player.finish_errand()
+  expect player.sees(refusal)
+  player.press("!")
+  expect player.errands() == errands and player.sees("That errand has already been done.")
+  now = player.state.game.tracker.now
+  player.wait(1s)
+  expect player.state.game.tracker.now == now + 1000
 }
