@@ -148,3 +148,28 @@ fn explain_obstacle(obstacle: Obstacle) -> Text {
     }
   }
 }
+
+// This is never called. Its claim is that `!` straight after an order, on any screen that takes
+// one, either moves nothing or puts that very errand first. It adds and drops none, and the others
+// keep their order.
+pub fn hurries_only_what_was_ordered(take state: App, letter: Char) -> ProofOnly<Bool> {
+  claim result
+
+  house = sill_for(letter) else return proof_only(true)
+  glass_errand: Errand = if letter == house.key { :fill(house) } else { :fetch(house) }
+  ordered: Errand = match state.interruption {
+    none if state.stage is not :evening => glass_errand
+    some(:choose_bell) => :ring(house)
+    else => return proof_only(true)
+  }
+
+  state.press(:char(letter))
+  before = copy state.game.carrier.errands
+  state.press(:char('!'))
+  after = state.game.carrier.errands
+  proof_only(
+    after == before or any at in 0..before.size {
+      before[at] == ordered and after == [ordered] + before[..at] + before[at + 1..]
+    }
+  )
+}

@@ -1,4 +1,5 @@
 // These tests play `!`, which puts an errand first, through the keys and the screen.
+import random
 import ./player { Player }
 
 // The keys of the errands on the list.
@@ -226,4 +227,67 @@ test "! moves nothing if the errand has been done since it was refused, and the 
   now = player.state.game.tracker.now
   player.wait(1s)
   expect player.state.game.tracker.now == now + 1000
+}
+
+// An order. `is_listed` is true if it was accepted, or repeats an errand on the list.
+data Asked { errand: Errand, was_refused: Bool, is_listed: Bool }
+
+fn Player.shows_refusal(edit self) -> Bool {
+  line = @screen().line(22)
+  ["already", "No glass", "no glass", "No rings", "Nobody"].any(words => line.contains(words))
+}
+
+fn Player.ask(edit self, errand: Errand) -> Asked {
+  before = copy @state.game.carrier.errands
+  @press(keys_for(errand))
+  was_refused = @state.game.carrier.errands == before
+  is_repeat = @sees("already on your list") or (errand is :ring(_) and before.has(errand))
+  Asked { errand, was_refused, is_listed: not was_refused or is_repeat }
+}
+
+// Presses `!`, and compares what happens with README.md's rule.
+fn Player.hurry_and_check(edit self, asked: Asked?) {
+  before = copy @state.game.carrier.errands
+  (news, shows_refusal) = (@screen().line(22), @shows_refusal())
+  @press("!")
+
+  var chosen = before.size - 1
+  if asked is some(order) and (shows_refusal or not order.was_refused) {
+    if not order.is_listed {
+      expect @state.game.carrier.errands == before and @screen().line(22) == news
+      return
+    }
+
+    chosen = before.find_last_where(errand => errand == order.errand) else -1
+  }
+
+  if chosen <= 0 or @sees("That can't go first.") {
+    expect @state.game.carrier.errands == before and @state.refusal is not none
+  } else {
+    expect @state.game.carrier.errands == [before[chosen]] + before[..chosen] + before[chosen + 1..]
+    expect @state.refusal is none
+  }
+}
+
+test "whatever is ordered, and however long before, ! hurries the right errand" (seed: Int) {
+  set_time_limit(120s)
+  var player = Player.new(seed: 5), rng = random.new(seed), asked: Asked? = none
+  player.press(" ")
+  for _ in 0..120 {
+    // With few houses, the same errand is often ordered twice. Nobody lives at Elm.
+    sill = [Sill.bakery, :chapel, :juniper, :kestrel, :elm][rng.below(5)]
+    match rng.below(12) {
+      0..=2 => asked = player.ask(:fill(sill))
+      3 | 4 => asked = player.ask(:fetch(sill))
+      5 => asked = player.ask(:ring(sill))
+      6 => {
+        player.press("\x7f")
+        asked = none
+      }
+      7 => for _ in 0..rng.below(70) { player.state.tick() }
+      else => player.hurry_and_check(asked.take())
+    }
+
+    if not player.state.is_running() { return }
+  }
 }
