@@ -1,9 +1,7 @@
 # Notes
 
 ## Open questions
-- What should `!` do when the new order can't be carried out? After `A` and `d` with no glass in
-  hand, the fill at d needs the glass from a. Going ahead would take a glass that isn't there (rule
-  6), or lose an errand (rule 9). So for now `!` changes nothing, and the game says why.
+None.
 
 ## Rules that must always hold
 1. Bell or no bell, the patch is exactly the cells where one footstep could have made the recorded
@@ -19,6 +17,7 @@
 8. No day has more than two rings, or two at one house.
 9. `!` never adds an errand or drops one, and the errands that it passes keep their order.
 10. A week without `!` plays exactly as it did before the game had that key.
+11. `!` straight after an order never hurries any errand but the one that was asked for.
 
 ## Other rules
 - Shaking goes in a straight line at 40 ms a cell, rounded down to a whole millisecond, whatever is
@@ -46,9 +45,12 @@
 - The jug fills three glasses. The player goes to the well unasked when it's empty, or when there
   are no errands. A fetched glass is emptied.
 - `!` works whenever errands can be ordered, and leaves the clock and an open survey as they are.
-  The player turns at the next step, but a fill still waits for water. It's refused with fewer than
-  two errands, or if some errand would then have no glass to set or to fetch. The day's screen gives
-  the key while two or more errands are listed.
+  The player turns at the next step, but a fill still waits for water. The last errand can't go
+  first with fewer than two errands. The day's screen gives the key while two or more are listed.
+- A refusal shows until the next key, for three seconds of the day's clock, or until evening. A `!`
+  that leaves it showing doesn't lengthen that. A key with Ctrl or Alt, or Shift with Tab or an
+  arrow, leaves it showing too, but still counts as the next key, so a `!` after that acts on the
+  last errand.
 - `!` may move a fill past a fetch at the same house, or the reverse. That can change where the
   glasses end up, which the survey shows, or leave the same fill on the list twice in a row.
 - The player takes a step every 150 ms, and a cart every 250 ms.

@@ -25,13 +25,24 @@ It needs a UTF-8 terminal of at least 80 by 24, and is best with 256 colors.
 | `a` to `l` | Walk to that house, and set a glass there or refill it |
 | `A` to `L` | Fetch that house's glass, to use it somewhere else |
 | `r` | List the dinner bells. A house's letter then sends you to ring there, and any other key goes back |
-| `!` | Move the last errand on your list to the front, so `rj!` rings Juniper's bell now. It's refused if some errand would then have no glass to set or fetch |
+| `!` | Move the last errand on your list to the front, so `rj!` rings Juniper's bell now. After a refused order, see below |
 | Backspace | Drop the last errand on your list |
 | Tab | Survey where the glasses you've planned would be sharp, and where vague |
 | Space | Start or pause the day. You can plan errands while it's paused |
 | Enter | Go on from the evening, when the fog lifts and shows the footprints |
 | `?` | Help |
 | `q` | Quit. During a week, press it twice |
+
+When `!` is the very next key after a refused order, and the refusal still shows, it concerns that
+order alone:
+
+- If the order was refused as already listed, or is a ring that's listed, that errand moves to the
+  front. So `ajkj!` fills j first. Of several copies, the last moves. If it's already first, or has
+  been done meanwhile, nothing moves, and the game says why.
+- After any other refusal, nothing moves, and the refusal stays.
+
+Any other `!` acts on the last errand. Either way, if some errand would then have no glass to set or
+fetch, `!` changes nothing and says why.
 
 A cart is `o=` when empty, `o▲` when loaded, `o?` when it's waiting for a clear road, `o!` when it's
 called away and `*!` when the giant has surprised it.
@@ -80,7 +91,12 @@ does its job, and that the screen shows the right patch, notes, advice and score
 - **Putting an errand first** moves the last errand to the front, adds and drops none, keeps the
   others in order, and changes nothing else in the valley. It's refused, and changes nothing at all,
   exactly when there are fewer than two errands or some errand would then have no glass to set or
-  fetch. That the player turns at the next step is only tested.
+  fetch. The same goes for the last copy of a chosen errand, except that it's refused when that
+  copy is first or there's none, and not for the length of the list. That the player turns at the
+  next step is only tested.
+- **`!` straight after an order,** accepted or refused, puts that very errand first or moves
+  nothing. That's proved of the two keys with no tick of the clock between them. That it holds for
+  as long as a refusal shows, and which of the two happens, are only tested.
 - **The clerk's advice** depends on the patch and the house alone: "sure" if all of the patch is in
   earshot, "too far" if none is, and otherwise "maybe". So from a report until the next footstep,
   neither "sure" nor "too far" can be wrong. He may walk on before you reach the bell.

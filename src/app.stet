@@ -15,6 +15,10 @@ pub type Stage = morning | working | paused | evening
 // Something that takes the next key, and stops the clock until then.
 pub type Interruption = help | confirm_quit | choose_bell
 
+// What `!` would put first. A refused order changes it, until the next key or until the refusal
+// stops showing.
+type Urgent = last_errand | errand(Errand) | nothing
+
 pub type App {
   pub readonly seed: Int,
   pub readonly game: Game,
@@ -25,6 +29,7 @@ pub type App {
   // Why the last key did nothing.
   pub readonly refusal: Text? = none,
   refused_at: Millis = 0,
+  urgent: Urgent = :last_errand,
   pub readonly has_quit: Bool = false,
 }
 
@@ -38,11 +43,17 @@ pub fn App.tick(edit self) {
   if not @is_running() { return }
   @game.tick()
   if @game.is_evening() { @stage = :evening }
-  if @stage is :evening or @game.tracker.now - @refused_at >= refusal_millis { @refusal = none }
+  if @stage is :evening or @game.tracker.now - @refused_at >= refusal_millis {
+    @refusal = none
+    @urgent = :last_errand
+  }
 }
 
 pub fn App.press(edit self, key: Key) {
-  @refusal = none
+  urgent = replace(edit @urgent, :last_errand)
+
+  // If `!` has nothing to hurry, the refusal stays to say why.
+  if key != :char('!') or urgent is not :nothing { @refusal = none }
   interruption = @interruption.take()
   if key == :char('q') {
     // q is next to a, so it has to be pressed twice if there's a week to lose.
@@ -50,7 +61,7 @@ pub fn App.press(edit self, key: Key) {
     @has_quit = interruption == :confirm_quit or not is_under_way
     @interruption = :confirm_quit
   } else if interruption is none {
-    @play(key)
+    @play(key, urgent)
   } else if interruption == :choose_bell
       and key is :char(letter)
       and sill_for(letter) is some(house) {
@@ -59,11 +70,12 @@ pub fn App.press(edit self, key: Key) {
 }
 
 // A key with Ctrl or Alt means nothing to the game, but any key closes the list of bells.
-pub fn App.close_bell_list(edit self) {
+pub fn App.press_with_modifier(edit self) {
+  @urgent = :last_errand
   if @interruption == :choose_bell { @interruption = none }
 }
 
-fn App.play(edit self, key: Key) {
+fn App.play(edit self, key: Key, urgent: Urgent) {
   var shows_survey = @survey is not none
   match key {
     :char('?') => @interruption = :help
@@ -77,7 +89,7 @@ fn App.play(edit self, key: Key) {
       if @stage is :working { @stage = :paused }
     }
     :backspace => @game.drop_last_errand()
-    :char('!') => @put_last_errand_first()
+    :char('!') => @hurry(urgent) catch obstacle { @refuse(explain_obstacle(obstacle)) }
     :char('r') => @interruption = :choose_bell
     :char(letter) => if errand_for(letter) is some(errand) { @order(errand) }
     else => {}
@@ -116,11 +128,21 @@ pub fn keys_for(errand: Errand) -> Text {
 }
 
 fn App.order(edit self, errand: Errand) {
-  @game.order(errand) catch refusal { @refuse(explain(refusal, errand.sill())) }
+  @game.order(errand) catch refusal {
+    @refuse(explain(refusal, errand.sill()))
+
+    // A ring that's listed may be refused as one too many, and not as a repeat.
+    is_listed_ring = errand is :ring(_) and @game.carrier.errands.has(errand)
+    @urgent = if refusal is :already_planned or is_listed_ring { :errand(errand) } else { :nothing }
+  }
 }
 
-fn App.put_last_errand_first(edit self) {
-  @game.put_last_errand_first() catch obstacle { @refuse(explain_obstacle(obstacle)) }
+fn App.hurry(edit self, urgent: Urgent) {
+  match urgent {
+    :last_errand => @game.put_last_errand_first()
+    :errand(errand) => @game.put_errand_first(errand)
+    :nothing => {}
+  }
 }
 
 fn App.refuse(edit self, take reason: Text) {
@@ -142,6 +164,8 @@ fn explain(refusal: Refusal, sill: Sill) -> Text {
 fn explain_obstacle(obstacle: Obstacle) -> Text {
   match obstacle {
     :too_few_errands => "It takes two or more errands to put the last one first."
+    :not_listed => "That errand has already been done."
+    :already_first => "That errand is already first."
     :no_glass_for(errand) => {
       purpose = if errand is :fetch(_) { "fetch from" } else { "set at" }
       "That can't go first. There would be no glass to {purpose} {errand.sill().key}."

@@ -50,8 +50,8 @@ pub type Refusal =
   | no_rings_left
   | already_rung
 
-// Why the last errand can't go first. `no_glass_for` has the errand that would then be impossible.
-pub type Obstacle = too_few_errands | no_glass_for(Errand)
+// Why an errand can't go first. `no_glass_for` has the errand that would then be impossible.
+pub type Obstacle = too_few_errands | not_listed | already_first | no_glass_for(Errand)
 
 pub type Carrier {
   pub readonly cell: Cell = Cell { x: valley.well.x, y: valley.well.y + 1 },
@@ -92,12 +92,21 @@ pub fn Carrier.order(edit self, errand: Errand, glasses: Glasses) {
 // Only the last errand can be dropped, since a later one may need the glass that another fetches.
 pub fn Carrier.drop_last_errand(edit self) { _ = @errands.pop() }
 
-// Moves the last errand to the front, unless that would leave some errand without its glass.
 pub fn Carrier.put_last_errand_first(edit self, glasses: Glasses) {
   if @errands.size < 2 { fail Obstacle.too_few_errands }
+  @move_to_front(@errands.size - 1, glasses)
+}
 
-  last = @errands.size - 1
-  reordered = [@errands[last]] + @errands[..last]
+// If the errand is listed more than once, its last copy moves.
+pub fn Carrier.put_errand_first(edit self, errand: Errand, glasses: Glasses) {
+  place = @errands.find_last_where(other => other == errand) else fail Obstacle.not_listed
+  if place == 0 { fail Obstacle.already_first }
+  @move_to_front(place, glasses)
+}
+
+// Fails if the new order would leave some errand without its glass.
+fn Carrier.move_to_front(edit self, place: Size, glasses: Glasses) {
+  reordered = [@errands[place]] + @errands[..place] + @errands[place + 1..]
   var planned = glasses
   for at, errand in reordered {
     invariant has_glass_for_each(reordered[at..], planned) == has_glass_for_each(reordered, glasses)

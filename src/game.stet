@@ -182,6 +182,25 @@ pub fn Game.put_last_errand_first(edit self) {
   @carrier.put_last_errand_first(@glasses)
 }
 
+pub fn Game.put_errand_first(edit self, errand: Errand) {
+  // Its last copy moves, and the others keep their order.
+  spec before = old @carrier.errands
+  claim match before.find_last_where(other => other == errand) {
+    none => fails
+    some(at) => {
+      reordered = [errand] + before[..at] + before[at + 1..]
+      succeeds == (at > 0 and carrier.has_glass_for_each(reordered, @glasses))
+        and (fails or @carrier.errands == reordered)
+    }
+  }
+
+  claim if fails { @carrier.errands == before }
+  claim @carrier.cell == old @carrier.cell and @carrier.jug == old @carrier.jug
+  claim identical(self, Game { ..old self, carrier: @carrier })
+
+  @carrier.put_errand_first(errand, @glasses)
+}
+
 pub fn Game.is_sunny(self, sill: Sill) -> Bool { @today.sunny_sills.has(sill) }
 
 // The clock stops from evening until the next day starts, which would otherwise leave a ripple

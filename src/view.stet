@@ -15,7 +15,7 @@ pub fn show(edit state: App, has_colors: Bool) {
       :key(key, :plain) => state.press(key)
       :key(:char('h'), :ctrl) => state.press(:backspace)  // as some terminals send it
       :key(_, _) => {
-        state.close_bell_list()
+        state.press_with_modifier()
         return false  // so that Ctrl-C still works
       }
       else => return false
