@@ -270,6 +270,30 @@ test "quitting a week that's under way takes two q's in a row" {
   expect player.session.has_quit()
 }
 
+// Ctrl-A, Alt-Q, Shift-Tab and Shift-Up.
+const modified_keys = ["\x01", "\x1bq", "\x1b[Z", "\x1b[1;2A"]
+
+test "a key with a modifier closes the question before quitting, and the next q asks again" {
+  var player = Player.new(seed: 5)
+  player.press(" ")
+  player.wait(1s)
+  player.press("q")
+  player.press(each(modified_keys))
+  expect not player.sees("Press q again")
+  player.wait(1s)
+  expect player.state.game.tracker.now == 2000
+  player.press("q")
+  expect player.sees("Press q again") and not player.session.has_quit()
+}
+
+test "a key with a modifier closes the help, and orders nothing" {
+  var player = Player.new(seed: 5)
+  before = player.screen()
+  player.press("?")
+  player.press(each(modified_keys))
+  expect not player.sees("Press any key") and player.screen() == before
+}
+
 test "a window that's too small still asks for the second q" {
   var player = Player.new()
   player.press(" ")
