@@ -36,6 +36,27 @@ test "Ctrl-C isn't a success" {
   expect main() == 130
 }
 
+// The help, the list of bells and the question before quitting.
+const interrupting_keys = ["?", "r", "q"]
+
+test "Ctrl-C quits, whatever is waiting for the next key" {
+  run_as_written()
+  Stdin.after(1s, "\r ")
+  Stdin.after(2s, each(interrupting_keys) + "\x03")
+  expect main() == 130
+}
+
+test "Ctrl-Z suspends, whatever is waiting for the next key" {
+  run_as_written()
+  Stdin.after(1s, "\r ")
+  Stdin.after(2s, each(interrupting_keys) + "\x1a")
+  Stdin.after(3s, "\x03")
+  expect main() == 130
+
+  // It left its screen once to suspend, and once to quit.
+  expect Stdout.out.utf8_lossy().count("\x1b[?1049l") == 2
+}
+
 test "the terminal is put back after SIGTERM" {
   run_as_written()  // If the signal were lost, the program would rightly keep running.
   Signals.after(1s, :term)

@@ -1,4 +1,5 @@
 import extra/tui
+import ./app
 import ./clerk
 import ./player { Player, watch_week }
 import ./valley
@@ -292,6 +293,40 @@ test "a key with a modifier closes the help, and orders nothing" {
   player.press("?")
   player.press(each(modified_keys))
   expect not player.sees("Press any key") and player.screen() == before
+}
+
+test "whatever takes the next key is closed by every other key, which does nothing else" {
+  set_time_limit(120s)
+  var player = Player.new(seed: 5)
+  player.press("jk ")
+  player.wait(50ms)
+  player.session.resize(each((80, 24), (79, 24)))
+  before = player.look().text()
+  interruption = each(app.Interruption.all)
+  opener = match interruption {
+    :help => "?"
+    :confirm_quit => "q"
+    :choose_bell => "r"
+  }
+
+  var keys: List<tui.Key> = [:enter, :tab, :backspace, :escape, :up, :down, :left, :right]
+  keys += [:home, :end, :page_up, :page_down, :insert, :delete, :function(1)]
+  for char in "aAhlqrz!? ".chars { keys.push(:char(char)) }
+  for key in keys {
+    for mods in tui.Mods.all {
+      // A plain q quits, and a house's letter answers the list of bells.
+      if mods is :plain and key == :char('q') { continue }
+      if mods is :plain and interruption is :choose_bell and key is :char('a' | 'A' | 'h' | 'l') {
+        continue
+      }
+
+      player.press(opener)
+      expect player.state.interruption == interruption
+      player.session.send_event(:key(key, mods))
+      expect player.look().text() == before and player.state.is_running()
+      expect player.state.game.carrier.errands.size == 2 and not player.session.has_quit()
+    }
+  }
 }
 
 test "a window that's too small still asks for the second q" {
