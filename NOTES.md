@@ -64,6 +64,9 @@ None.
 - Earshot is up to and including 10 cells from the house, in a straight line. The clerk says "sure"
   if all of his patch is within it, "too far" if none is, and otherwise "maybe". The giant may have
   moved on by the time the bell is rung.
+- "Any key" includes Ctrl and Alt keys, and Shift with Tab or an arrow. They close the help, the
+  question before quitting and the list of bells, and order nothing. Ctrl-C still quits, and Ctrl-Z
+  suspends as well as closing them.
 - In the list of bells, a house's letter in either case orders a ring, whatever the clerk said. Any
   other key just closes the list, except that `q` and Ctrl-C work as usual. The map shows the patch
   beside the list, and a survey that was open comes back afterward.

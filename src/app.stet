@@ -69,10 +69,10 @@ pub fn App.press(edit self, key: Key) {
   }
 }
 
-// A key with Ctrl or Alt means nothing to the game, but any key closes the list of bells.
+// A key with a modifier means nothing to the game, but it still counts as the next key.
 pub fn App.press_with_modifier(edit self) {
   @urgent = :last_errand
-  if @interruption == :choose_bell { @interruption = none }
+  @interruption = none
 }
 
 fn App.play(edit self, key: Key, urgent: Urgent) {

@@ -50,8 +50,8 @@ test "Ctrl-Z suspends, whatever is waiting for the next key" {
   run_as_written()
   Stdin.after(1s, "\r ")
   Stdin.after(2s, each(interrupting_keys) + "\x1a")
-  Stdin.after(3s, "\x03")
-  expect main() == 130
+  Stdin.after(3s, "qq")
+  expect main() == 0
 
   // It left its screen once to suspend, and once to quit.
   expect Stdout.out.utf8_lossy().count("\x1b[?1049l") == 2

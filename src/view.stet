@@ -16,7 +16,7 @@ pub fn show(edit state: App, has_colors: Bool) {
       :key(:char('h'), :ctrl) => state.press(:backspace)  // as some terminals send it
       :key(_, _) => {
         state.press_with_modifier()
-        return false  // so that Ctrl-C still works
+        return false  // so that Ctrl-C and Ctrl-Z still work
       }
       else => return false
     }

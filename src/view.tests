@@ -297,11 +297,12 @@ test "a key with a modifier closes the help, and orders nothing" {
 
 test "whatever takes the next key is closed by every other key, which does nothing else" {
   set_time_limit(120s)
-  var player = Player.new(seed: 5)
-  player.press("jk ")
-  player.wait(50ms)
-  player.session.resize(each((80, 24), (79, 24)))
-  before = player.look().text()
+  var start = Player.new(seed: 5)
+  start.press("jk ")
+  start.wait(50ms)
+  size = each((80, 24), (79, 24))
+  start.session.resize(size)
+  before = start.look().text()
   interruption = each(app.Interruption.all)
   opener = match interruption {
     :help => "?"
@@ -320,6 +321,8 @@ test "whatever takes the next key is closed by every other key, which does nothi
         continue
       }
 
+      // Each key gets its own Session, since one takes no more keys after Ctrl-Z.
+      var player = Player.of(start.state, size)
       player.press(opener)
       expect player.state.interruption == interruption
       player.session.send_event(:key(key, mods))
