@@ -5,7 +5,7 @@ import unix { FakeTerminal }
 import extra/tui
 import ./game { Game }
 import ./player { Screen }
-import ./valley { Sill }
+import ./valley { Cell, Sill }
 
 with Env = FakeEnv.new(),
   Log = FakeLog.new(),
@@ -152,4 +152,24 @@ test "a sounding bell is marked without colors too" {
   Stdin.after(3s, "qq")
   expect main() == 0
   expect Screen.of(last_frame()).mark(Sill.smithy.cell) == "♪d"
+}
+
+// Plays these keys on Monday morning, and returns what the terminal then shows.
+fn screen_after(seed: Int, keys: Str) -> Screen {
+  Env.arguments = ["--seed", "{seed}"]
+  Stdin.after(1s, "\r" + keys)
+  Stdin.after(2s, "q")
+  expect main() == 0
+  Screen.of(last_frame())
+}
+
+test "with 16 colors or none, woods and ponds show their whole grade, but only in the survey" {
+  run_as_written()
+  Env.vars["TERM"] = "xterm"
+  if each(true, false) { Env.vars["NO_COLOR"] = "1" }
+  (keys, marks) = each(("ajk\t", ["- ", "+ ", "  ", "++"]), ("ajk\t\t", ["♣▒", "♣▒", "♣▒", "~▒"]))
+
+  screen = screen_after(5, keys)
+  cells = [Cell { x: 0, y: 0 }, Cell { x: 0, y: 11 }, Cell { x: 27, y: 0 }, Cell { x: 8, y: 12 }]
+  expect cells.map(cell => screen.mark(cell)) == marks.map(mark => "{mark}")
 }
