@@ -5,6 +5,7 @@ import unix { FakeTerminal }
 import extra/tui
 import ./game { Game }
 import ./player { Screen }
+import ./survey { Survey }
 import ./valley { Cell, Sill }
 
 with Env = FakeEnv.new(),
@@ -172,4 +173,38 @@ test "with 16 colors or none, woods and ponds show their whole grade, but only i
   screen = screen_after(5, keys)
   cells = [Cell { x: 0, y: 0 }, Cell { x: 0, y: 11 }, Cell { x: 27, y: 0 }, Cell { x: 8, y: 12 }]
   expect cells.map(cell => screen.mark(cell)) == marks.map(mark => "{mark}")
+}
+
+// Whether a building, a field, a cart or the player is on this cell.
+fn is_covered(cell: Cell, week: Game) -> Bool {
+  [valley.barn, valley.well, week.carrier.cell].has(cell)
+    or Sill.all.any(sill => sill.cell == cell and week.is_built(sill))
+    or week.carts.any(cart => cart.cell == cell or cart.farm.field().has(cell))
+}
+
+test "on any terminal, each cell of the survey looks like the panel's key to its grade" {
+  run_as_written()
+  set_time_limit(120s)
+  Env.vars["TERM"] = each("xterm", "xterm-256color")
+  if each(true, false) { Env.vars["NO_COLOR"] = "1" }
+  (seed, keys) = each((5, "ajk"), (1, "abc"), (2, "bd"), (6, ""))
+  screen = screen_after(seed, keys + "\t")
+
+  week = Game.new(seed)
+  var planned = copy week.glasses
+  for sill in Sill.all.filter(sill => keys.contains("{sill.key}")) { _ = planned.fill(sill) }
+  survey = Survey.new(planned)
+
+  grade_keys = screen.rows[11..15].map(row => copy row[57..59])
+  marks = grade_keys.map(key => "{key[0].char}{key[1].char}")
+  expect Set.of(marks).size == 4
+  for cell in valley.all_cells {
+    grade = Int(survey.grade(cell))
+    expect screen.paper(cell) == grade_keys[grade][0].style.background
+    if is_covered(cell, week) {
+      expect not marks.has(screen.mark(cell))
+    } else {
+      expect screen.mark(cell) == marks[grade]
+    }
+  }
 }
