@@ -18,6 +18,7 @@ None.
 9. `!` never adds an errand or drops one, and the errands that it passes keep their order.
 10. A week without `!` plays exactly as it did before the game had that key.
 11. `!` straight after an order never hurries any errand but the one that was asked for.
+12. Wherever the survey shows a grade, it reads as that cell's true grade, on any terminal.
 
 ## Other rules
 - Shaking goes in a straight line at 40 ms a cell, rounded down to a whole millisecond, whatever is
@@ -58,7 +59,8 @@ None.
   was rippling stays so during a pause. From evening until the next day's clock moves it shows its
   level, and then what's left of the ripple. Keys still work in a small window.
 - The survey supposes that each glass is timed perfectly, so a real patch may be larger or smaller.
-  Its grades ignore bells, and its legend leaves out the patch and the margin.
+  Its grades ignore bells, and its legend leaves out the patch and the margin. Woods, ponds and
+  uncleared farms show the panel's mark for their grade, as meadow does, with 256 colors too.
 - Without colors, a building, a field, a cart or the player is in reverse video while it's in the
   patch. Its cell doesn't show the margin, or the survey's grade.
 - Earshot is up to and including 10 cells from the house, in a straight line. The clerk says "sure"

@@ -89,12 +89,19 @@ fn scenery(game: Game) -> List<Tile?> {
 }
 
 // The color behind a cell, a pattern for when nothing stands on it, and whether what does stand on
-// it is in reverse video. A terminal without colors shows only the last two.
-pub data Shading { paper: Paper, pattern: Tile? = none, reverses: Bool = false }
+// it is in reverse video. A terminal without colors shows only the pattern and the reverse video.
+pub data Shading {
+  paper: Paper,
+  pattern: Tile? = none,
+  reverses: Bool = false,
+  // Whether woods and ponds keep half of their cell, so that the valley shows through the pattern.
+  // That doesn't suit a grade, since half of one grade's mark reads as another's.
+  shows_ground: Bool = false,
+}
 
 table shading(risk: Risk) -> Shading {
-  :patch  => Shading { paper: :patch, pattern: patch_tile }
-  :margin => Shading { paper: :margin, pattern: margin_tile }
+  :patch  => Shading { paper: :patch, pattern: patch_tile, shows_ground: true }
+  :margin => Shading { paper: :margin, pattern: margin_tile, shows_ground: true }
   :clear  => Shading { paper: :fog }
 }
 
@@ -170,8 +177,7 @@ fn paint(tiles: [Tile?], shade_of: fn(Cell) -> Shading) -> Frame {
     style = Style { ..tile.ink.on(shade.paper), reverse: shade.reverses and standing is not none }
     frame.put(2 * cell.x, cell.y, tile.text, style)
 
-    // Woods and ponds keep half of their cell, so that the valley shows through a large patch.
-    if standing is none and cell.ground() is not :meadow {
+    if shade.shows_ground and standing is none and cell.ground() is not :meadow {
       frame.put(2 * cell.x, cell.y, "{ground.text.char_list()[0]}", ground.ink.on(shade.paper))
     }
   }

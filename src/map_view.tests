@@ -114,7 +114,8 @@ test "the survey's map shows each cell's grade for the planned glasses, as its k
   for cell in valley.all_cells {
     at = Int(survey.grade(cell))
     expect screen.paper(cell) == keys[at]
-    expect screen.mark(cell) == expected_mark(cell, player.state.game, ["++", "+ ", "- ", "  "][at])
+    expect screen.mark(cell)
+      == (thing_on(cell, player.state.game) else ["++", "+ ", "- ", "  "][at])
   }
 }
 
