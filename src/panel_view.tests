@@ -166,6 +166,18 @@ test "a ring is told from a fill or a fetch, first in the list or later" {
     == ["Ring bell at j Juniper", "then j J rk", "0 rings left today"]
 }
 
+test "a list that's too long still shows the errand that Backspace and ! act on" {
+  var player = Player.new(seed: 5)
+  for (keys, first, later) in [
+    ("ajkAJKbcdrjrk", "Fill a Bakery", "then j k A J K b c … rk"),
+    ("\x7f", "Fill a Bakery", "then j k A J K b c d rj"),
+    ("rk!", "Ring bell at k Kestrel", "then a j k A J K b … rj"),
+  ] {
+    player.press(keys)
+    expect player.screen().section("YOUR ERRANDS")[1..3] == [first, later]
+  }
+}
+
 test "the list of bells has each built house, with what a ruler on the map would say of it" {
   set_time_limit(120s)
   var seen = Set<Text>()
