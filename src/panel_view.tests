@@ -178,6 +178,51 @@ test "a list that's too long still shows the errand that Backspace and ! act on"
   }
 }
 
+// Reads back the line that follows the first errand. `later` has the keys of all the others.
+fn expect_lists(line: Str, later: [Text]) {
+  whole = "then {later.join(" ")}"
+  if whole.size <= 23 {
+    expect line == whole
+    return
+  }
+
+  (start, last) = line.cut_text(" … ")
+  expect last.map(keys => "{keys}") == later[later.size - 1] and whole.starts_with("{start} ")
+
+  // There's no room for one more.
+  next = later[start.words().count() - 1]
+  expect line.char_count() + 1 + next.size > 23
+}
+
+test "every panel shows the first errand, the last, and all that fit between, wherever rings are" {
+  set_time_limit(120s)
+  first_ring = each(0..12)
+  for second_ring in first_ring + 1..=13 {
+    var game = Game.new(5), keys = List<Text>()
+    for at in 0..14 {
+      house = [Sill.juniper, :kestrel, :bakery][at % 3]
+      errand: carrier.Errand = if at == first_ring {
+        :ring(:juniper)
+      } else if at == second_ring {
+        :ring(:inn)
+      } else if game.carrier.planned(game.glasses).water_at(house) is none {
+        :fill(house)
+      } else {
+        :fetch(house)
+      }
+
+      game.order(errand)
+      keys.push(app.keys_for(errand))
+      for panel in [draw(game), draw_survey(game), draw_bell_list(game)] {
+        text = panel.text()
+        lines = text.lines()
+        expect lines[16].trim_end().ends_with(" j Juniper")
+        if at > 0 { expect_lists(lines[17].trim_end(), keys[1..]) }
+      }
+    }
+  }
+}
+
 test "the list of bells has each built house, with what a ruler on the map would say of it" {
   set_time_limit(120s)
   var seen = Set<Text>()
