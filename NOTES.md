@@ -19,6 +19,7 @@ None.
 10. A week without `!` plays exactly as it did before the game had that key.
 11. `!` straight after an order never hurries any errand but the one that was asked for.
 12. Wherever the survey shows a grade, it reads as that cell's true grade, on any terminal.
+13. Whenever the panel lists errands, it shows the first and the last, within 80 by 24.
 
 ## Other rules
 - Shaking goes in a straight line at 40 ms a cell, rounded down to a whole millisecond, whatever is
@@ -54,6 +55,8 @@ None.
   last errand.
 - `!` may move a fill past a fetch at the same house, or the reverse. That can change where the
   glasses end up, which the survey shows, or leave the same fill on the list twice in a row.
+- When the errands don't all fit in the panel, the `then` line has as many whole ones from the start
+  as there's room for, then `…`, and then the last.
 - The player takes a step every 150 ms, and a cart every 250 ms.
 - Nothing moves or dries overnight, during a pause, or while the window is too small. A glass that
   was rippling stays so during a pause. From evening until the next day's clock moves it shows its

@@ -2,7 +2,7 @@
 import extra/tui { Frame }
 import ./app
 import ./bells { Ring }
-import ./carrier { Carrier }
+import ./carrier { Carrier, Errand }
 import ./clerk { Report }
 import ./game { Game }
 import ./glasses
@@ -165,7 +165,22 @@ fn draw_errands(edit frame: Frame, top: Int, player: Carrier) {
 
   write(edit frame, 0, top + 1, "{task} {errand.sill().key} {errand.sill().title}", :carrier)
   if player.errands.size > 1 {
-    keys = player.errands[1..].map(later => app.keys_for(later)).join(" ")
-    write(edit frame, 0, top + 2, tui.truncate("then {keys}", columns), :plain)
+    write(edit frame, 0, top + 2, later_line(player.errands[1..]), :plain)
   }
+}
+
+// If they don't all fit, the last one still shows, since Backspace and `!` act on it.
+fn later_line(errands: [Errand]) -> Text {
+  all_keys = errands.map(errand => app.keys_for(errand))
+  whole = "then {all_keys.join(" ")}"
+  if whole.size <= columns { return whole }
+
+  ending = " … {all_keys[all_keys.size - 1]}"
+  var line = "then"
+  for keys in all_keys {
+    if line.size + 1 + keys.size + ending.char_count() > columns { break }
+    line.add(" {keys}")
+  }
+
+  line + ending
 }

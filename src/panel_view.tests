@@ -201,7 +201,7 @@ test "every panel shows the first errand, the last, and all that fit between, wh
     var game = Game.new(5), keys = List<Text>()
     for at in 0..14 {
       house = [Sill.juniper, :kestrel, :bakery][at % 3]
-      errand: carrier.Errand = if at == first_ring {
+      errand: Errand = if at == first_ring {
         :ring(:juniper)
       } else if at == second_ring {
         :ring(:inn)
