@@ -148,6 +148,23 @@ test "the evening's map shows every footprint of the day, and the giant on the l
   }
 }
 
+test "a flattened stack shows on the trail, unless he's asleep on it" {
+  var player = Player.new(seed: 60)
+  player.press("abc ")
+  while player.state.is_running() { player.state.tick() }
+  (bed, ruin) = (Cell { x: 15, y: 1 }, Cell { x: 15, y: 2 })
+  expect player.state.game.hay.ruins == Set.of([bed, ruin])
+
+  screen = player.screen()
+  expect screen.mark(bed) == "Zz" and screen.mark(ruin) == "__"
+  expect screen.paper(ruin) == screen.legend("footprint").1
+  for foot in player.state.game.footprints() {
+    expect foot == bed or foot == ruin or screen.mark(foot) == "●:"
+  }
+
+  expect screen.section("TODAY")[1..].map(line => line.words().last()?.to_int()) == [2, 8, 0, 0, 62]
+}
+
 test "a glass that's rippling as evening falls shows its level until the next day starts" {
   var player = Player.new(seed: 5)
   player.press("abc ")
