@@ -127,25 +127,35 @@ test "the survey's legend leaves out the patch and the margin" {
   expect player.screen().line(20).trim_end() == scenery
 }
 
-test "the evening's map shows every footprint of the day, and the giant on the last" {
-  var player = Player.new()
-  player.press("abc ")
-  while player.state.is_running() { player.state.tick() }
-  feet = player.state.game.footprints()
-  screen = player.screen()
-  expect feet.size >= 30
-  expect screen.legend("footprint").0 == "●:" and screen.legend("giant").0 == "Zz"
-  for cell in valley.all_cells {
-    expect (screen.paper(cell) == screen.legend("footprint").1) == feet.has(cell)
-    expect screen.mark(cell)
-      == if cell == feet.last() {
-        "Zz"
-      } else if feet.has(cell) {
-        "●:"
-      } else {
-        expected_mark(cell, player.state.game, none)
-      }
+test "each evening's map shows the trail and the flattened hay, and all that its legend lists" {
+  set_time_limit(120s)
+  var player = Player.new(seed: each(1, 4, 60)), seen = Set<Text>()
+  for _ in 0..7 {
+    player.press("abc ")
+    while player.state.is_running() { player.state.tick() }
+    screen = player.screen()
+    game = player.state.game
+    feet = game.footprints()
+    expect feet.size >= 30
+    expect screen.legend("footprint").0 == "●:" and screen.legend("giant").0 == "Zz"
+    for cell in valley.all_cells {
+      expect (screen.paper(cell) == screen.legend("footprint").1) == feet.has(cell)
+      expect screen.mark(cell)
+        == if cell == feet.last() {
+          "Zz"
+        } else if feet.has(cell) {
+          if game.hay.ruins.has(cell) { "__" } else { "●:" }
+        } else {
+          expected_mark(cell, game, none)
+        }
+
+      seen.add(screen.mark(cell))
+    }
+
+    player.press("\r")
   }
+
+  for (tile, _, _) in trail_legend { expect seen.has(tile.text) }
 }
 
 test "a flattened stack shows on the trail, unless he's asleep on it" {
