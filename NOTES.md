@@ -86,6 +86,9 @@ None.
   reaches that house's glass meanwhile is timed to ±210 ms, or ±420 ms if the glass is low.
 - That mark takes the place of the glass's level or ripple, on the survey's map too, and keeps its
   color. The panel still shows the level.
+- On the evening's trail, a flattened stack that still lies there shows as `__`, whichever day it
+  fell and even under a cart or the player. Footprints cover all else, including a new stack. `Zz`
+  marks where he sleeps, whatever lies there.
 - Whether he heard a bell is told only in the evening.
 - The goal is 340 loads on every seed. The other verdicts change at 260 and 380.
 - Nothing is saved. After Sunday, `n` starts the week with the next seed.

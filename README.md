@@ -132,6 +132,7 @@ buildings, whether a house is built and how much water is on a sill.
 - The patch is read back from what's sent to a terminal with 256 colors, 16 or none. With 256 or 16,
   no mark has the color of its background. Each cell of the survey is read back in the same way, and
   compared with the panel's key to the grades.
+- Each evening's map is read back through three weeks, with its footprints and flattened hay.
 - The panel shows the first errand and the last, on lists of up to 14 with rings in every place.
 - The patch, and each cart's way out of it, are also compared with slow searches.
 - The counts of false alarms and surprises, the survey, the jug, the days, the news and the keys.

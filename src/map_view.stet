@@ -120,7 +120,10 @@ pub fn draw_survey(game: Game, survey: Survey) -> Frame {
 pub fn draw_trail(game: Game) -> Frame {
   trail = game.footprints()
   var tiles = scenery(game)
-  for foot in trail { tiles[foot.index()] = footprint_tile }
+  for foot in trail {
+    tiles[foot.index()] = if game.hay.ruins.has(foot) { ruin_tile } else { footprint_tile }
+  }
+
   if trail.last() is some(foot) { tiles[foot.index()] = giant_tile }
   paint(tiles, cell => Shading { paper: if trail.has(cell) { :trail } else { :fog } })
 }

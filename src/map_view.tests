@@ -253,7 +253,7 @@ test "every ink shows on each paper that it can meet, with 256 colors or 16" {
     pairs += others.map(ink => (ink, paper))
   }
 
-  // The trail covers whatever stood there.
-  for tile in [footprint_tile, giant_tile] { pairs.push((tile.ink, :trail)) }
+  // The trail covers whatever stood there, except flattened hay.
+  for tile in [footprint_tile, giant_tile, ruin_tile] { pairs.push((tile.ink, :trail)) }
   expect pairs.filter(((ink, paper)) => not can_be_seen(ink, paper, palette)) == []
 }
