@@ -119,7 +119,8 @@ does its job, and that the screen shows the right patch, notes, advice and score
 
 The proofs don't rule out that the game hangs, or stops with an error. They also rely on a few lines
 that are only tested: how far apart two cells are, whether a cell is in an area, which cells are
-buildings, whether a house is built and how much water is on a sill.
+buildings, whether a house is built, which house a letter stands for and how much water is on a
+sill.
 
 ## What's only tested
 
@@ -132,6 +133,8 @@ buildings, whether a house is built and how much water is on a sill.
 - The patch is read back from what's sent to a terminal with 256 colors, 16 or none. With 256 or 16,
   no mark has the color of its background. Each cell of the survey is read back in the same way, and
   compared with the panel's key to the grades.
+- Every kind of key, with every modifier, closes the help, the question before quitting and the list
+  of bells.
 - Each evening's map is read back through three weeks, with its footprints and flattened hay.
 - The panel shows the first errand and the last, on lists of up to 14 with rings in every place.
 - The patch, and each cart's way out of it, are also compared with slow searches.
