@@ -47,6 +47,13 @@ fetch, `!` changes nothing and says why.
 A cart is `o=` when empty, `o▲` when loaded, `o?` when it's waiting for a clear road, `o!` when it's
 called away and `*!` when the giant has surprised it.
 
+## Known limits
+
+- Without colors, a sunny sill shows only once a glass stands there.
+- The day runs on while the terminal takes no output, as on a stalled connection.
+- The giant's first step may surprise a cart before any play can prevent it.
+- A paste, or a key code that isn't recognized, doesn't count as "any key".
+
 ## What the screen gives away
 
 By day the giant isn't drawn, and the patch comes from the recorded times alone. But the screen does
