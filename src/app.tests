@@ -180,6 +180,7 @@ test "! after a refused order moves nothing else, and the screen says why" {
   (keys, errands, reason) = each(
     ("ajka!", "a j k", "That errand is already first."),
     ("aa!", "a", "That errand is already first."),
+    ("aa!!", "a", "It takes two or more errands to put the last one first."),
     ("aAbA!", "a A b", "That can't go first. There would be no glass to fetch from a."),
     ("rjrkabrc!", "rj rk a b", "No rings left"),
     ("ajkb!", "a j k", "No glass to spare"),
@@ -290,4 +291,46 @@ test "whatever is ordered, and however long before, ! hurries the right errand" 
 
     if not player.state.is_running() { return }
   }
+}
+
+test "a key with a modifier leaves a refusal showing, but ! then acts on the last errand" {
+  var player = Player.new(seed: 5)
+  player.press("ajkj\x01")  // The last is Ctrl-A.
+  expect player.sees("That errand is already on your list.")
+  player.press("!")
+  expect player.errands() == "k a j" and not player.sees("already on your list")
+}
+
+test "a refusal lasts through a pause, and ! still concerns it" {
+  var player = Player.new(seed: 5)
+  player.press(" ")
+  player.wait(1s)
+  player.press(" ajkj")
+  player.wait(5s)
+  expect player.state.stage is :paused and player.sees("That errand is already on your list.")
+  player.press("!")
+  expect player.errands() == "j a k" and player.state.stage is :paused
+}
+
+test "a listed ring is hurried from the survey, which comes back with the same map" {
+  var player = Player.new(seed: 5)
+  player.press("abrjk\t")
+  before = player.screen()
+  player.press("rJ!")
+  expect player.errands() == "rj a b k" and player.sees("SURVEY") and player.sees("1 ring left")
+  expect player.screen().map() == before.map()
+}
+
+test "a ring is refused first for an unbuilt house, then as one too many, and then as a repeat" {
+  var player = Player.new(seed: 5)
+  player.press("rd ")
+  player.wait(1s)
+  player.press(" ")
+  expect player.sees("♪d")
+  player.press("abrcrd")
+  expect player.sees("No rings left") and not player.sees("already been rung")
+  player.press("!")
+  expect player.errands() == "a b rc" and player.sees("No rings left")
+  player.press("re")
+  expect player.sees("Nobody lives at e yet.")
 }

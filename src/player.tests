@@ -100,6 +100,8 @@ pub fn Screen.section(self, title: Str) -> List<Text> {
   copy lines[top..top + size]
 }
 
+pub fn Screen.map(self) -> List<List<Glyph>> { @rows[1..20].map(row => copy row[..56]) }
+
 // The color behind a cell of the map.
 pub fn Screen.paper(self, cell: Cell) -> tui.Color {
   @rows[1 + cell.y][2 * cell.x].style.background

@@ -527,3 +527,37 @@ test "a week of fills, fetches, rings and Backspaces plays as it always has" {
   expect player.state.game.tally()
     == week.Tally { delivered: 305, flattened: 48, spilled: 0, surprises: 0, false_alarms: 321 }
 }
+
+test "keys work in a window that's too small, and a large one has the page in its middle" {
+  var player = Player.new(seed: 5), twin = Player.new(seed: 5)
+  player.press("ajk")
+  player.session.resize((70, 24))
+  player.press("\x7f")
+  player.session.resize((101, 31))
+  twin.press("aj")
+
+  (window, page) = (player.screen(), twin.screen())
+  expect window.rows.map(row => row.size) == List.filled(31, 101)
+  for y, row in window.rows {
+    for x, glyph in row {
+      if 3 <= y < 3 + 24 and 10 <= x < 10 + 80 {
+        expect glyph == page.rows[y - 3][x - 10]
+      } else {
+        expect glyph.char == ' ' and glyph.style.background == :numbered(inks.Paper.page.color)
+      }
+    }
+  }
+}
+
+test "the week after the highest seed's is the lowest seed's" {
+  set_time_limit(120s)
+  var player = Player.new(seed: Int.max_value()), twin = Player.new(seed: Int.min_value())
+  for _ in 0..7 {
+    player.press(" ")
+    while player.state.is_running() { player.state.tick() }
+    player.press("\r")
+  }
+
+  player.press("n")
+  expect player.screen() == twin.screen() and player.state.seed == Int.min_value()
+}
