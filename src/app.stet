@@ -139,8 +139,8 @@ fn App.order(edit self, errand: Errand) {
 
 fn App.hurry(edit self, urgent: Urgent) {
   match urgent {
-    :last_errand => @game.put_last_errand_first()
-    :errand(errand) => @game.put_errand_first(errand)
+    :last_errand => @game.put_errand_first(:last)
+    :errand(errand) => @game.put_errand_first(:last_copy_of(errand))
     :nothing => {}
   }
 }

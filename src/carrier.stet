@@ -50,6 +50,9 @@ pub type Refusal =
   | no_rings_left
   | already_rung
 
+// Which errand to put first. The same errand may be on the list more than once.
+pub type Choice = last | last_copy_of(Errand)
+
 // Why an errand can't go first. `no_glass_for` has the errand that would then be impossible.
 pub type Obstacle = too_few_errands | not_listed | already_first | no_glass_for(Errand)
 
@@ -92,20 +95,24 @@ pub fn Carrier.order(edit self, errand: Errand, glasses: Glasses) {
 // Only the last errand can be dropped, since a later one may need the glass that another fetches.
 pub fn Carrier.drop_last_errand(edit self) { _ = @errands.pop() }
 
-pub fn Carrier.put_last_errand_first(edit self, glasses: Glasses) {
-  if @errands.size < 2 { fail Obstacle.too_few_errands }
-  @move_to_front(@errands.size - 1, glasses)
+// Where the chosen errand is on the list. Fails unless there's another ahead of it.
+fn Carrier.place_to_move(self, choice: Choice) -> Size {
+  match choice {
+    :last => {
+      if @errands.size < 2 { fail Obstacle.too_few_errands }
+      @errands.size - 1
+    }
+    :last_copy_of(errand) => {
+      place = @errands.find_last_where(other => other == errand) else fail Obstacle.not_listed
+      if place == 0 { fail Obstacle.already_first }
+      place
+    }
+  }
 }
 
-// If the errand is listed more than once, its last copy moves.
-pub fn Carrier.put_errand_first(edit self, errand: Errand, glasses: Glasses) {
-  place = @errands.find_last_where(other => other == errand) else fail Obstacle.not_listed
-  if place == 0 { fail Obstacle.already_first }
-  @move_to_front(place, glasses)
-}
-
-// Fails if the new order would leave some errand without its glass.
-fn Carrier.move_to_front(edit self, place: Size, glasses: Glasses) {
+// Also fails if the new order would leave some errand without its glass.
+pub fn Carrier.put_errand_first(edit self, choice: Choice, glasses: Glasses) {
+  place = @place_to_move(choice)
   reordered = [@errands[place]] + @errands[..place] + @errands[place + 1..]
   var planned = glasses
   for at, errand in reordered {

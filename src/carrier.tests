@@ -2,7 +2,7 @@ type Round { carrier: Carrier = Carrier.new(), glasses: Glasses }
 
 fn Round.order(edit self, errand: Errand) { @carrier.order(errand, @glasses) }
 
-fn Round.put_last_first(edit self) { @carrier.put_last_errand_first(@glasses) }
+fn Round.put_last_first(edit self) { @carrier.put_errand_first(:last, @glasses) }
 
 // Returns how many turns it took.
 fn Round.finish(edit self) -> Int {

@@ -2,7 +2,7 @@
 import random { Rng }
 import ./area { Area }
 import ./bells { Ring }
-import ./carrier { Carrier, Errand, Refusal }
+import ./carrier { Carrier, Choice, Errand, Refusal }
 import ./carts { Cart }
 import ./farms { Farm }
 import ./glasses { Glasses }
@@ -165,11 +165,25 @@ pub fn Game.order(edit self, errand: Errand) {
 
 pub fn Game.drop_last_errand(edit self) { @carrier.drop_last_errand() }
 
-pub fn Game.put_last_errand_first(edit self) {
+pub fn Game.put_errand_first(edit self, choice: Choice) {
   spec before = old @carrier.errands
-  spec reordered = before.last_items(1) + before.first_items(max(before.size - 1, 0))
-  claim succeeds == (before.size >= 2 and carrier.has_glass_for_each(reordered, @glasses))
-  claim @carrier.errands == if succeeds { reordered } else { before }
+  spec place = match choice {
+    :last => Size.of(before.size - 1)
+    :last_copy_of(errand) => before.find_last_where(other => other == errand)
+  }
+
+  // The chosen errand moves, and the others keep their order. It's refused only if there's no such
+  // errand, it's already first, or some errand would then have no glass.
+  claim match place {
+    none => fails
+    some(at) => {
+      reordered = [before[at]] + before[..at] + before[at + 1..]
+      succeeds == (at > 0 and carrier.has_glass_for_each(reordered, @glasses))
+        and (fails or @carrier.errands == reordered)
+    }
+  }
+
+  claim if fails { @carrier.errands == before }
 
   // No errand is added or dropped, and nothing changes but their order.
   claim every errand: Errand {
@@ -179,26 +193,7 @@ pub fn Game.put_last_errand_first(edit self) {
   claim @carrier.cell == old @carrier.cell and @carrier.jug == old @carrier.jug
   claim identical(self, Game { ..old self, carrier: @carrier })
 
-  @carrier.put_last_errand_first(@glasses)
-}
-
-pub fn Game.put_errand_first(edit self, errand: Errand) {
-  // Its last copy moves, and the others keep their order.
-  spec before = old @carrier.errands
-  claim match before.find_last_where(other => other == errand) {
-    none => fails
-    some(at) => {
-      reordered = [errand] + before[..at] + before[at + 1..]
-      succeeds == (at > 0 and carrier.has_glass_for_each(reordered, @glasses))
-        and (fails or @carrier.errands == reordered)
-    }
-  }
-
-  claim if fails { @carrier.errands == before }
-  claim @carrier.cell == old @carrier.cell and @carrier.jug == old @carrier.jug
-  claim identical(self, Game { ..old self, carrier: @carrier })
-
-  @carrier.put_errand_first(errand, @glasses)
+  @carrier.put_errand_first(choice, @glasses)
 }
 
 pub fn Game.is_sunny(self, sill: Sill) -> Bool { @today.sunny_sills.has(sill) }
