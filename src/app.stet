@@ -1,6 +1,6 @@
 // What each key does, and the state that belongs to the screen and not to the valley.
 import extra/tui { Key }
-import ./carrier { Errand, Obstacle, Refusal }
+import ./carrier { Choice, Errand, Obstacle, Refusal }
 import ./game { Game }
 import ./survey { Survey }
 import ./tremors { Millis }
@@ -15,9 +15,17 @@ pub type Stage = morning | working | paused | evening
 // Something that takes the next key, and stops the clock until then.
 pub type Interruption = help | confirm_quit | choose_bell
 
-// What `!` would put first. A refused order changes it, until the next key or until the refusal
-// stops showing.
-type Urgent = last_errand | errand(Errand) | nothing
+// An order that was refused because that errand is already on the list, or for some other reason.
+type RefusedOrder = repeat(Errand) | other
+
+// Why a key did nothing. It shows until the next key without a modifier, until the day's clock
+// reaches `ends_at`, or until evening.
+pub type ShownRefusal {
+  pub readonly reason: Text,
+  ends_at: Millis,
+  // The order that `!` concerns. The very next key takes it, even one with a modifier.
+  order: RefusedOrder?,
+}
 
 pub type App {
   pub readonly seed: Int,
@@ -26,10 +34,7 @@ pub type App {
   pub readonly interruption: Interruption? = none,
   // While the survey is open, it's of the glasses as they'll stand once the errands are done.
   pub readonly survey: Survey? = none,
-  // Why the last key did nothing.
-  pub readonly refusal: Text? = none,
-  refused_at: Millis = 0,
-  urgent: Urgent = :last_errand,
+  pub readonly refusal: ShownRefusal? = none,
   pub readonly has_quit: Bool = false,
 }
 
@@ -39,21 +44,23 @@ pub fn App.of(seed: Int, take game: Game) -> App { App { seed, game, interruptio
 
 pub fn App.is_running(self) -> Bool { @stage is :working and @interruption is none }
 
+// Whether the keys for errands work on the screen that's showing.
+pub fn App.takes_errands(self) -> Bool { @stage is not :evening and @interruption is none }
+
 pub fn App.tick(edit self) {
   if not @is_running() { return }
   @game.tick()
   if @game.is_evening() { @stage = :evening }
-  if @stage is :evening or @game.tracker.now - @refused_at >= refusal_millis {
+  if @refusal is some(refusal) and (@game.tracker.now >= refusal.ends_at or @stage is :evening) {
     @refusal = none
-    @urgent = :last_errand
   }
 }
 
 pub fn App.press(edit self, key: Key) {
-  urgent = replace(edit @urgent, :last_errand)
+  // `!` answers a refusal, where every other key just clears it.
+  if key == :char('!') and @takes_errands() { return @hurry() }
 
-  // If `!` has nothing to hurry, the refusal stays to say why.
-  if key != :char('!') or urgent is not :nothing { @refusal = none }
+  @refusal = none
   interruption = @interruption.take()
   if key == :char('q') {
     // q is next to a, so it has to be pressed twice if there's a week to lose.
@@ -61,7 +68,7 @@ pub fn App.press(edit self, key: Key) {
     @has_quit = interruption == :confirm_quit or not is_under_way
     @interruption = :confirm_quit
   } else if interruption is none {
-    @play(key, urgent)
+    @play(key)
   } else if interruption == :choose_bell
       and key is :char(letter)
       and sill_for(letter) is some(house) {
@@ -71,11 +78,11 @@ pub fn App.press(edit self, key: Key) {
 
 // A key with a modifier means nothing to the game, but it still counts as the next key.
 pub fn App.press_with_modifier(edit self) {
-  @urgent = :last_errand
+  _ = @take_refused_order()
   @interruption = none
 }
 
-fn App.play(edit self, key: Key, urgent: Urgent) {
+fn App.play(edit self, key: Key) {
   var shows_survey = @survey is not none
   match key {
     :char('?') => @interruption = :help
@@ -89,19 +96,16 @@ fn App.play(edit self, key: Key, urgent: Urgent) {
       if @stage is :working { @stage = :paused }
     }
     :backspace => @game.drop_last_errand()
-    :char('!') => @hurry(urgent) catch obstacle { @refuse(explain_obstacle(obstacle)) }
     :char('r') => @interruption = :choose_bell
     :char(letter) => if errand_for(letter) is some(errand) { @order(errand) }
     else => {}
   }
 
   // The survey hides the patch, so it closes when the clock starts.
-  @survey = if shows_survey and @stage is not :working {
-    Survey.new(@game.carrier.planned(@game.glasses))
-  } else {
-    none
-  }
+  @survey = if shows_survey and @stage is not :working { @survey_of_plan() } else { none }
 }
+
+fn App.survey_of_plan(self) -> Survey { Survey.new(@game.carrier.planned(@game.glasses)) }
 
 fn App.leave_evening(edit self) {
   if @game.is_over() { return }
@@ -129,25 +133,33 @@ pub fn keys_for(errand: Errand) -> Text {
 
 fn App.order(edit self, errand: Errand) {
   @game.order(errand) catch refusal {
-    @refuse(explain(refusal, errand.sill()))
-
     // A ring that's listed may be refused as one too many, and not as a repeat.
-    is_listed_ring = errand is :ring(_) and @game.carrier.errands.has(errand)
-    @urgent = if refusal is :already_planned or is_listed_ring { :errand(errand) } else { :nothing }
+    is_repeat =
+      refusal is :already_planned or (errand is :ring(_) and @game.carrier.errands.has(errand))
+    @refuse(explain(refusal, errand.sill()), if is_repeat { :repeat(errand) } else { :other })
   }
 }
 
-fn App.hurry(edit self, urgent: Urgent) {
-  match urgent {
-    :last_errand => @game.put_errand_first(:last)
-    :errand(errand) => @game.put_errand_first(:last_copy_of(errand))
-    :nothing => {}
+fn App.hurry(edit self) {
+  choice: Choice = match @take_refused_order() {
+    none => :last
+    some(:repeat(errand)) => :last_copy_of(errand)
+    // There's nothing to hurry, and the refusal stays to say why.
+    some(:other) => return
   }
+
+  @refusal = none
+  @game.put_errand_first(choice) catch obstacle { @refuse(explain_obstacle(obstacle), order: none) }
+  if @survey is not none { @survey = @survey_of_plan() }
 }
 
-fn App.refuse(edit self, take reason: Text) {
-  @refusal = reason
-  @refused_at = @game.tracker.now
+fn App.refuse(edit self, take reason: Text, order: RefusedOrder?) {
+  @refusal = ShownRefusal { reason, ends_at: @game.tracker.now + refusal_millis, order }
+}
+
+// This leaves the refusal showing.
+fn App.take_refused_order(edit self) -> RefusedOrder? {
+  if edit @refusal is some(refusal) { refusal.order.take() } else { none }
 }
 
 fn explain(refusal: Refusal, sill: Sill) -> Text {

@@ -32,7 +32,8 @@ pub fn lines(state: App) -> [Line; 2] {
     return [first, prompt("Which bell should draw the giant? Press its house's letter.")]
   }
 
-  [first, if state.refusal is some(text) { Line { text, ink: :alarm } } else { second }]
+  if state.refusal is some(refusal) { return [first, Line { text: refusal.reason, ink: :alarm }] }
+  [first, second]
 }
 
 fn prompt(take text: Text) -> Line { Line { text, ink: :notice } }

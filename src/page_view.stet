@@ -54,7 +54,7 @@ fn draw_header(edit frame: Frame, game: Game) {
 }
 
 fn shows_urgent_key(state: App) -> Bool {
-  state.stage is not :evening and state.interruption is none and state.game.carrier.errands.size > 1
+  state.takes_errands() and state.game.carrier.errands.size > 1
 }
 
 fn key_help(state: App) -> Str {
