@@ -30,7 +30,7 @@ test "the map and the panel give no hint of the giant beyond the clerk's report"
   has_colors = each(true, false)
   expect map_view.draw_patch(here, has_colors).runs()
     == map_view.draw_patch(there, has_colors).runs()
-  expect panel_view.draw(here).runs() == panel_view.draw(there).runs()
+  expect panel_view.draw_report(here).runs() == panel_view.draw_report(there).runs()
 }
 
 fn with_glasses_on(sills: [Sill]) -> Game {

@@ -30,7 +30,7 @@ pub fn draw(state: App, has_colors: Bool) -> Frame {
   } else if state.survey is some(survey) {
     (map_view.draw_survey(game, survey), map_view.survey_legend, panel_view.draw_survey(game))
   } else {
-    (map_view.draw_patch(game, has_colors), map_view.patch_legend, panel_view.draw(game))
+    (map_view.draw_patch(game, has_colors), map_view.patch_legend, panel_view.draw_report(game))
   }
 
   frame.put_frame(0, 1, map)

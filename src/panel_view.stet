@@ -1,4 +1,5 @@
-// Draws the panel beside the map: the glasses, the clerk's notes and the player's errands.
+// Draws the four panels that can stand beside the map: the clerk's report, the survey, the list of
+// bells and the evening's tally.
 import extra/tui { Frame }
 import ./app
 import ./bells { Ring }
@@ -15,26 +16,27 @@ import ./week { Tally }
 const columns = 23
 const gauge_columns = 10
 
-pub fn draw(game: Game) -> Frame {
-  var frame = inks.blank_page(columns, valley.height)
+// The rows where the parts of a daytime panel begin.
+const below_glasses_row = 7
+const errands_row = 15
+const rings_left_row = 18
+
+pub fn draw_report(game: Game) -> Frame {
+  var frame = daytime_panel(game)
   draw_glasses(edit frame, 0, game)
-  draw_notes(edit frame, 7, game.tracker.report)
-  draw_errands(edit frame, 15, game.carrier)
-  draw_rings_left(edit frame, 18, game)
+  draw_notes(edit frame, below_glasses_row, game.tracker.report)
   frame
 }
 
 pub fn draw_survey(game: Game) -> Frame {
-  var frame = inks.blank_page(columns, valley.height)
+  var frame = daytime_panel(game)
   draw_glasses(edit frame, 0, game)
-  draw_grades(edit frame, 7)
-  draw_errands(edit frame, 15, game.carrier)
-  draw_rings_left(edit frame, 18, game)
+  draw_grades(edit frame, below_glasses_row)
   frame
 }
 
 pub fn draw_bell_list(game: Game) -> Frame {
-  var frame = inks.blank_page(columns, valley.height)
+  var frame = daytime_panel(game)
   write(edit frame, 0, 0, "BELLS", :strong)
   write(edit frame, 9, 0, "Would he hear?", :faint)
   for at, house in Sill.all.filter(sill => game.is_built(sill)) {
@@ -42,8 +44,22 @@ pub fn draw_bell_list(game: Game) -> Frame {
     write(edit frame, 0, 1 + at, bell_line(house, advice.words), advice_ink(advice))
   }
 
-  draw_errands(edit frame, 15, game.carrier)
-  draw_rings_left(edit frame, 18, game)
+  frame
+}
+
+pub fn draw_evening(game: Game) -> Frame {
+  var frame = inks.blank_page(columns, valley.height)
+  draw_tally(edit frame, 0, "TODAY", game.tally().since(game.today.tally_at_dawn))
+  draw_tally(edit frame, 7, "THIS WEEK", game.tally())
+  draw_rings(edit frame, 14, game.rings_revealed())
+  frame
+}
+
+// A panel that's blank above the errands and the rings left, which show all day.
+fn daytime_panel(game: Game) -> Frame {
+  var frame = inks.blank_page(columns, valley.height)
+  draw_errands(edit frame, errands_row, game.carrier)
+  draw_rings_left(edit frame, rings_left_row, game)
   frame
 }
 
@@ -72,14 +88,6 @@ fn draw_grades(edit frame: Frame, top: Int) {
     size = if grade is :lost { "more than that" } else { "up to {grade.most_cells} cells" }
     write(edit frame, 3, top + 3 + at, size, :plain)
   }
-}
-
-pub fn draw_evening(game: Game) -> Frame {
-  var frame = inks.blank_page(columns, valley.height)
-  draw_tally(edit frame, 0, "TODAY", game.tally().since(game.today.tally_at_dawn))
-  draw_tally(edit frame, 7, "THIS WEEK", game.tally())
-  draw_rings(edit frame, 14, game.rings_revealed())
-  frame
 }
 
 fn draw_rings(edit frame: Frame, top: Int, rings: [Ring]) {

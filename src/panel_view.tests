@@ -213,7 +213,7 @@ test "every panel shows the first errand, the last, and all that fit between, wh
 
       game.order(errand)
       keys.push(app.keys_for(errand))
-      for panel in [draw(game), draw_survey(game), draw_bell_list(game)] {
+      for panel in [draw_report(game), draw_survey(game), draw_bell_list(game)] {
         text = panel.text()
         lines = text.lines()
         expect lines[16].trim_end().ends_with(" j Juniper")
