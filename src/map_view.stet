@@ -6,7 +6,6 @@ import ./glasses
 import ./inks { Ink, Paper }
 import ./survey { Grade, Survey }
 import ./valley { Cell, Sill }
-import ./warning { Risk }
 
 pub const columns = 2 * valley.width
 
@@ -88,22 +87,12 @@ fn scenery(game: Game) -> List<Tile?> {
   tiles
 }
 
-// The color behind a cell, a pattern for when nothing stands on it, and whether what does stand on
-// it is in reverse video. A terminal without colors shows only the pattern and the reverse video.
-pub data Shading {
-  paper: Paper,
-  pattern: Tile? = none,
-  reverses: Bool = false,
-  // Whether woods and ponds keep half of their cell, so that the valley shows through the pattern.
-  // That doesn't suit a grade, since half of one grade's mark reads as another's.
-  shows_ground: Bool = false,
-}
+// The color behind a cell, and a pattern for when nothing stands on it. A terminal without colors
+// shows only the pattern.
+pub data Shading { paper: Paper, pattern: Tile }
 
-table shading(risk: Risk) -> Shading {
-  :patch  => Shading { paper: :patch, pattern: patch_tile, shows_ground: true }
-  :margin => Shading { paper: :margin, pattern: margin_tile, shows_ground: true }
-  :clear  => Shading { paper: :fog }
-}
+const patch_shading = Shading { paper: :patch, pattern: patch_tile }
+const margin_shading = Shading { paper: :margin, pattern: margin_tile }
 
 pub table grade_shading(grade: Grade) -> Shading {
   :sharp => Shading { paper: :sharp, pattern: Tile { text: "++", ink: :survey } }
@@ -112,8 +101,12 @@ pub table grade_shading(grade: Grade) -> Shading {
   :lost  => Shading { paper: :lost, pattern: Tile { text: "  ", ink: :survey } }
 }
 
+// A grade covers woods and ponds too, since half of one grade's mark would read as another's.
 pub fn draw_survey(game: Game, survey: Survey) -> Frame {
-  paint(scenery(game), cell => grade_shading(survey.grade(cell)))
+  paint(scenery(game), (edit frame, cell, standing) => {
+    shade = grade_shading(survey.grade(cell))
+    put_tile(edit frame, cell, standing else shade.pattern, shade.paper)
+  })
 }
 
 // When the fog lifts in the evening, the giant's footprints take the place of the patch.
@@ -125,20 +118,25 @@ pub fn draw_trail(game: Game) -> Frame {
   }
 
   if trail.last() is some(foot) { tiles[foot.index()] = giant_tile }
-  paint(tiles, cell => Shading { paper: if trail.has(cell) { :trail } else { :fog } })
+  paint(tiles, (edit frame, cell, standing) => {
+    paper: Paper = if trail.has(cell) { :trail } else { :fog }
+    put_tile(edit frame, cell, standing else ground_tile(cell.ground()), paper)
+  })
 }
 
 pub fn draw_patch(game: Game, has_colors: Bool) -> Frame {
-  paint(scenery(game), cell => {
-    risk = game.tracker.report.warning.risk(cell)
-    Shading { ..shading(risk), reverses: risk is :patch and not has_colors }
+  warning = game.tracker.report.warning
+  paint(scenery(game), (edit frame, cell, standing) => match warning.risk(cell) {
+    :patch => put_warned(edit frame, cell, standing, patch_shading, reverses: not has_colors)
+    :margin => put_warned(edit frame, cell, standing, margin_shading, reverses: false)
+    :clear => put_tile(edit frame, cell, standing else ground_tile(cell.ground()), :fog)
   })
 }
 
 // What the marks on a map mean.
 pub type Legend = List<(Tile, Paper, Text)>
 
-pub const survey_legend: Legend = [
+pub const scenery_legend: Legend = [
   (stack_tile, :fog, "hay"),
   (cart_tile(:working, false), :fog, "cart"),
   (Tile { text: "▇a", ink: :water }, :fog, "glass"),
@@ -149,7 +147,7 @@ pub const survey_legend: Legend = [
 ]
 
 const warning_legend: Legend = [(patch_tile, :patch, "patch"), (margin_tile, :margin, "margin")]
-pub const patch_legend: Legend = warning_legend + survey_legend
+pub const patch_legend: Legend = warning_legend + scenery_legend
 
 pub const trail_legend: Legend = [
   (footprint_tile, :trail, "footprint"),
@@ -170,20 +168,32 @@ pub fn draw_legend(width: Int, entries: Legend) -> Frame {
   frame
 }
 
-fn paint(tiles: [Tile?], shade_of: fn(Cell) -> Shading) -> Frame {
+// Makes a map by calling `put_cell` for each cell, with whatever stands on it.
+fn paint(tiles: [Tile?], put_cell: fn(edit Frame, Cell, Tile?)) -> Frame {
   var frame = Frame.new((columns, valley.height))
-  for index, standing in tiles {
-    cell = valley.all_cells[index]
-    shade = shade_of(cell)
-    ground = ground_tile(cell.ground())
-    tile = standing else shade.pattern else ground
-    style = Style { ..tile.ink.on(shade.paper), reverse: shade.reverses and standing is not none }
-    frame.put(2 * cell.x, cell.y, tile.text, style)
+  for index, standing in tiles { put_cell(edit frame, valley.all_cells[index], standing) }
+  frame
+}
 
-    if shade.shows_ground and standing is none and cell.ground() is not :meadow {
-      frame.put(2 * cell.x, cell.y, "{ground.text.char_list()[0]}", ground.ink.on(shade.paper))
-    }
+// Draws a cell of the patch or the margin. Whatever stands there hides the pattern, so without
+// colors it takes reverse video to show the warning. Woods and ponds keep half of their cell, so
+// that the valley shows through.
+fn put_warned(edit frame: Frame, cell: Cell, standing: Tile?, shade: Shading, reverses: Bool) {
+  if standing is some(tile) {
+    return put(edit frame, cell, tile.text, Style { ..tile.ink.on(shade.paper), reverse: reverses })
   }
 
-  frame
+  put_tile(edit frame, cell, shade.pattern, shade.paper)
+  if cell.ground() is not :meadow {
+    ground = ground_tile(cell.ground())
+    put(edit frame, cell, "{ground.text.char_list()[0]}", ground.ink.on(shade.paper))
+  }
+}
+
+fn put_tile(edit frame: Frame, cell: Cell, tile: Tile, paper: Paper) {
+  put(edit frame, cell, tile.text, tile.ink.on(paper))
+}
+
+fn put(edit frame: Frame, cell: Cell, text: Str, style: Style) {
+  frame.put(2 * cell.x, cell.y, text, style)
 }

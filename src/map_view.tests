@@ -243,13 +243,13 @@ fn can_be_seen(ink: Ink, paper: Paper, palette: colors.ColorSupport) -> Bool {
 
 test "every ink shows on each paper that it can meet, with 256 colors or 16" {
   palette = each(colors.ColorSupport.ansi256, :ansi16)
-  shadings = Risk.all.map(risk => shading(risk)) + Grade.all.map(grade => grade_shading(grade))
+  shadings = Grade.all.map(grade => grade_shading(grade)) + [patch_shading, margin_shading]
 
   // Each of these inks keeps to its own paper, and the rest may be drawn on any.
   var pairs: List<(Ink, Paper)> = [(:grass, :fog), (:faint, :page)]
-  pairs += shadings.filter_map(shade => ((try shade.pattern).ink, shade.paper))
+  pairs += shadings.map(shade => (shade.pattern.ink, shade.paper))
   others = Ink.all.filter(ink => not pairs.any(pair => pair.0 == ink))
-  for paper in shadings.map(shade => shade.paper) + [:page] {
+  for paper in shadings.map(shade => shade.paper) + [:fog, :page] {
     pairs += others.map(ink => (ink, paper))
   }
 

@@ -28,7 +28,7 @@ pub fn draw(state: App, has_colors: Bool) -> Frame {
   } else if state.interruption == :choose_bell {
     (map_view.draw_patch(game, has_colors), map_view.patch_legend, panel_view.draw_bell_list(game))
   } else if state.survey is some(survey) {
-    (map_view.draw_survey(game, survey), map_view.survey_legend, panel_view.draw_survey(game))
+    (map_view.draw_survey(game, survey), map_view.scenery_legend, panel_view.draw_survey(game))
   } else {
     (map_view.draw_patch(game, has_colors), map_view.patch_legend, panel_view.draw_report(game))
   }

@@ -83,8 +83,7 @@ fn draw_grades(edit frame: Frame, top: Int) {
   write(edit frame, 0, top + 2, "step makes a patch of", :plain)
   for at, grade in Grade.all {
     shade = map_view.grade_shading(grade)
-    tile = shade.pattern else panic("every grade has a pattern")
-    frame.put(0, top + 3 + at, tile.text, tile.ink.on(shade.paper))
+    frame.put(0, top + 3 + at, shade.pattern.text, shade.pattern.ink.on(shade.paper))
     size = if grade is :lost { "more than that" } else { "up to {grade.most_cells} cells" }
     write(edit frame, 3, top + 3 + at, size, :plain)
   }
