@@ -152,7 +152,7 @@ test "! does nothing in the evening, and the morning has the old order and no ri
   for _ in 0..1199 { player.state.tick() }
   player.press("ab")
   player.state.tick()
-  expect player.state.stage is :evening and player.state.game.tracker.is_trembling(:inn)
+  expect player.state.stage is :evening and player.state.game.tracker.is_rippling(:inn)
   evening = player.screen()
   player.press("!")
   expect player.screen() == evening and not player.sees("! urgent")

@@ -198,10 +198,10 @@ pub fn Game.put_errand_first(edit self, choice: Choice) {
 
 pub fn Game.is_sunny(self, sill: Sill) -> Bool { @today.sunny_sills.has(sill) }
 
-// The clock stops from evening until the next day starts, which would otherwise leave a ripple
-// frozen on the glass.
-pub fn Game.is_rippling(self, sill: Sill) -> Bool {
-  @today.ticks > 0 and not @is_evening() and @tracker.is_trembling(sill)
+// A ripple is hidden from evening until the next day starts, since the clock stops then, and would
+// leave it frozen on the glass.
+pub fn Game.shows_ripple(self, sill: Sill) -> Bool {
+  @today.ticks > 0 and not @is_evening() and @tracker.is_rippling(sill)
 }
 
 pub fn Game.is_sounding(self, house: Sill) -> Bool {

@@ -31,7 +31,7 @@ const patch_tile = Tile { text: "▒▒", ink: :patch }
 const margin_tile = Tile { text: "░░", ink: :margin }
 
 pub fn water_ink(game: Game, sill: Sill) -> Ink {
-  if game.is_rippling(sill) { return :ripple }
+  if game.shows_ripple(sill) { return :ripple }
   match game.glasses.error_at(sill) {
     none => :alarm
     some(error) => if error == glasses.fresh_error { :water } else { :low_water }
@@ -50,7 +50,7 @@ fn sill_tile(game: Game, sill: Sill) -> Tile {
   mark: Str = match glass {
     _ if game.is_sounding(sill) => bell_tile.text
     none => "⌂"
-    _ if game.is_rippling(sill) => "≈"
+    _ if game.shows_ripple(sill) => "≈"
     some(0) => "×"
     some(water) => water_levels[(water - 1) * water_levels.size / glasses.full]
   }

@@ -13,7 +13,7 @@ fn cart_mark(cart: carts.Cart, game: Game) -> Text {
 
 fn sill_mark(sill: Sill, game: Game) -> Text {
   water = game.glasses.water_at(sill) else return "⌂{sill.key}"
-  if game.tracker.is_trembling(sill) and 0 < game.today.ticks < 1200 { return "≈{sill.key}" }
+  if game.tracker.is_rippling(sill) and 0 < game.today.ticks < 1200 { return "≈{sill.key}" }
   if water == 0 { return "×{sill.key}" }
   "{"▁▂▃▄▅▆▇".char_list()[(water - 1) * 7 / 1200]}{sill.key}"
 }
@@ -85,7 +85,7 @@ test "a sill's color tells a rippling, fresh, low or dry glass, and a planned or
       ink: Ink = match game.glasses.water_at(sill) {
         none if game.carrier.errands.has(:fill(sill)) => :carrier
         none => if game.is_sunny(sill) { :hay } else { :strong }
-        some(_) if game.tracker.is_trembling(sill) => :ripple
+        some(_) if game.tracker.is_rippling(sill) => :ripple
         some(0) => :alarm
         some(water) => if water <= 400 { :low_water } else { :water }
       }
@@ -185,7 +185,7 @@ test "a glass that's rippling as evening falls shows its level until the next da
   game = copy player.state.game
   screen = player.screen()
   for sill in [Sill.bakery, :chapel, :inn] {
-    expect game.tracker.is_trembling(sill) and screen.mark(sill.cell) == "▁{sill.key}"
+    expect game.tracker.is_rippling(sill) and screen.mark(sill.cell) == "▁{sill.key}"
     expect screen.rows[1 + sill.cell.y][2 * sill.cell.x].style.color
       == :numbered(Ink.low_water.color)
   }

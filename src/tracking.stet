@@ -246,7 +246,7 @@ fn Shaking.spread(
 }
 
 // Whether the water on this sill is still rippling from the last shaking to reach it.
-pub fn Tracker.is_trembling(self, sill: Sill) -> Bool {
+pub fn Tracker.is_rippling(self, sill: Sill) -> Bool {
   is_fresh_tremor_at(sill, @now, @report.tremors)
     or (@shaking is some(shaking) and is_fresh_tremor_at(sill, @now, shaking.recorded))
 }

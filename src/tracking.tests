@@ -30,10 +30,10 @@ test "each wet glass trembles once, and the step is in the patch" (
 test "a near glass trembles before a far one" {
   glasses = glasses_on([:elm, :ivy])
   var tracker = Tracker.new(Cell { x: 22, y: 14 }, random.new(1))
-  while not tracker.is_trembling(:ivy) { _ = tracker.tick(glasses, [], []) }
-  expect not tracker.is_trembling(:elm) and tracker.report.tremors.is_empty()
+  while not tracker.is_rippling(:ivy) { _ = tracker.tick(glasses, [], []) }
+  expect not tracker.is_rippling(:elm) and tracker.report.tremors.is_empty()
   _ = tracker.follow_step(glasses)
-  expect tracker.is_trembling(:elm) and not tracker.is_trembling(:ivy)
+  expect tracker.is_rippling(:elm) and not tracker.is_rippling(:ivy)
 }
 
 test "a dry glass says nothing, and a low one owns up to a larger error" {
@@ -56,7 +56,7 @@ test "the patch grows back to the whole valley when the glasses are gone" {
 
 test "a glass that's set down after the shaking has passed misses that step" {
   var tracker = Tracker.new(Cell { x: 22, y: 14 }, random.new(1))
-  while not tracker.is_trembling(:inn) { _ = tracker.tick(glasses_on([:inn, :elm]), [], []) }
+  while not tracker.is_rippling(:inn) { _ = tracker.tick(glasses_on([:inn, :elm]), [], []) }
   _ = tracker.follow_step(glasses_on([:inn, :elm, :ivy]))
   expect tracker.report.tremors.map(tremor => tremor.place) == [Sill.inn.cell, Sill.elm.cell]
 }
@@ -80,7 +80,7 @@ test "the recorded times wander over the whole stated error" {
 test "a glass that's fetched or dries up before the shaking gets there misses that step" {
   var glasses = glasses_on([:inn, :elm, :fern])
   var tracker = Tracker.new(Cell { x: 22, y: 14 }, random.new(1))
-  while not tracker.is_trembling(:inn) { _ = tracker.tick(glasses, [], []) }
+  while not tracker.is_rippling(:inn) { _ = tracker.tick(glasses, [], []) }
   if each(true, false) {
     _ = glasses.fetch(:fern)
   } else {
@@ -109,7 +109,7 @@ test "a glass ripples until 400 ms after its recorded time" (seed: u32) {
   var tracker = Tracker.new(Cell { x: 14, y: 8 }, random.new(seed))
   _ = tracker.follow_step(glasses)
   recorded = tracker.report.tremors[0].time
-  while tracker.is_trembling(:inn) { _ = tracker.tick(glasses, [], []) }
+  while tracker.is_rippling(:inn) { _ = tracker.tick(glasses, [], []) }
   expect 400 <= tracker.now - recorded < 400 + tick_millis
 }
 
@@ -143,7 +143,7 @@ test "under a bell the times wander over the whole error, yet each ripples and f
   for seed in 0..200 {
     var tracker = Tracker.new(Cell { x: 20, y: 10 }, random.new(seed))
     step = tracker.follow_step(glasses, rung(:elm, 0))
-    expect tracker.report.warning.patch.has(step) and tracker.is_trembling(:elm)
+    expect tracker.report.warning.patch.has(step) and tracker.is_rippling(:elm)
     slips.push(tracker.report.tremors[1].time - 1400 - travel_time(step, Sill.elm.cell))
   }
 
