@@ -1,4 +1,7 @@
 // The dinner bells. Each house has one, which draws the giant if he's near enough to hear it.
+//
+// Claims and spec functions spell out these constants' values on purpose. If they used the names, a
+// slip in a constant would change the rule along with the code, and would still be proved.
 import ./tremors { Millis, TimingError }
 import ./valley { Cell, Sill }
 
@@ -14,7 +17,7 @@ pub data Ring { house: Sill, rung_at: Millis, was_heard: Bool }
 pub fn is_in_earshot(cell: Cell, house: Sill) -> Bool {
   spec across = cell.x - house.cell.x
   spec down = cell.y - house.cell.y
-  claim result == (across * across + down * down <= 100)
+  claim result == (across * across + down * down <= 100)  // 10 cells, squared
 
   cell.squared_distance_to(house.cell) <= earshot * earshot
 }

@@ -56,7 +56,8 @@ pub type Game {
   // glasses.
   claim every method { @hay.continues(old @hay) }
   claim every method except [sleep, begin_day] { @glasses.owned == (old @glasses).owned }
-  // No day has more than two rings, or two at one house, even once the errands are done.
+  // No day has more than two rings, or two at one house, even once the errands are done. The limit
+  // is spelled out on purpose, so that a slip in `bells.rings_per_day` fails the proof.
   claim @rings.size + @carrier.errands.count(errand => errand is :ring(_)) <= 2
   claim every house: Sill { @rings_at(house) <= 1 }
 

@@ -6,6 +6,7 @@ import ./valley { Cell, Sill }
 // How often he lurches in some direction other than the one he meant.
 const stumble_chance = 0.3
 
+// Claims here and in tracking.stet spell this out on purpose, so that a slip fails their proofs.
 const dance_steps = 12
 
 type StepsLeft = Int where 1 <= it <= dance_steps
@@ -62,7 +63,6 @@ pub spec fn Giant.stepped(self, from: Cell, drawn_by: Lure?) -> Bool {
 // Takes one step. When no bell draws him he's fond of `haunts`, and chooses one of them as his next
 // destination more often than not.
 pub fn Giant.step(edit self, haunts: [Cell], edit rng: Rng) {
-  claim @cell.steps_to(old @cell) == 1 and @cell.ground() is not :building
   claim @stepped(old @cell, old @lure)
 
   match @lure {

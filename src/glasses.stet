@@ -3,6 +3,8 @@ import ./tremors { TimingError }
 import ./valley { Sill }
 
 pub const full = 1200
+
+// The claim of `error_at` spells these out on purpose, so that a slip here fails its proof.
 pub const fresh_error = 70
 pub const low_error = 140
 const low_mark = full / 3

@@ -5,6 +5,7 @@ import ./valley { Cell }
 pub type Millis = Int
 pub type TimingError = Millis where it >= 0
 
+// `squared_travel_time` spells this out on purpose, so that a slip here fails the proof.
 const millis_per_cell = 40
 
 // How long shaking takes to go in a straight line between two cells, rounded down.

@@ -5,7 +5,8 @@ import ./valley { Cell }
 // A footstep surprises any cart that's this close to it.
 pub const scare_reach = 1
 
-// The patch is where the last foot landed, and the next may land a cell further on.
+// The patch is where the last foot landed, and the next may land a cell further on. Warning's claim
+// spells out the depth on purpose, so that a slip here fails its proof.
 const margin = scare_reach + 1
 
 // In order of danger.
