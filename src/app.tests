@@ -234,7 +234,7 @@ test "! moves nothing if the errand has been done since it was refused, and the 
 data Asked { errand: Errand, was_refused: Bool, is_listed: Bool }
 
 fn Player.shows_refusal(edit self) -> Bool {
-  line = @screen().line(22)
+  line = @screen().prompt()
   ["already", "No glass", "no glass", "No rings", "Nobody"].any(words => line.contains(words))
 }
 
@@ -249,13 +249,13 @@ fn Player.ask(edit self, errand: Errand) -> Asked {
 // Presses `!`, and compares what happens with README.md's rule.
 fn Player.hurry_and_check(edit self, asked: Asked?) {
   before = copy @state.game.carrier.errands
-  (news, shows_refusal) = (@screen().line(22), @shows_refusal())
+  (news, shows_refusal) = (@screen().prompt(), @shows_refusal())
   @press("!")
 
   var chosen = before.size - 1
   if asked is some(order) and (shows_refusal or not order.was_refused) {
     if not order.is_listed {
-      expect @state.game.carrier.errands == before and @screen().line(22) == news
+      expect @state.game.carrier.errands == before and @screen().prompt() == news
       return
     }
 
@@ -318,7 +318,7 @@ test "a listed ring is hurried from the survey, which comes back with the same m
   before = player.screen()
   player.press("rJ!")
   expect player.errands() == "rj a b k" and player.sees("SURVEY") and player.sees("1 ring left")
-  expect player.screen().map() == before.map()
+  expect player.screen().map_glyphs() == before.map_glyphs()
 }
 
 test "a ring is refused first for an unbuilt house, then as one too many, and then as a repeat" {

@@ -1,7 +1,8 @@
 import ./app { App }
 import ./map_view
 import ./panel_view
-import ./player { Player, Screen }
+import ./player { Player }
+import ./screen { Screen }
 
 fn Game.run(edit self, time: Duration) {
   for _ in 0..time.ms() / tracking.tick_millis { @tick() }

@@ -4,7 +4,7 @@ import system { FakeEnv, FakeLog, FakeStdin, FakeStdout }
 import unix { FakeTerminal }
 import extra/tui
 import ./game { Game }
-import ./player { Screen }
+import ./screen { Screen }
 import ./survey { Survey }
 import ./valley { Cell, Sill }
 
@@ -96,18 +96,17 @@ test "without colors, a barn that's in the patch doesn't look like one outside i
 
   // The first patch is the whole valley, and the legend's barn is on clear ground.
   screen = Screen.of(last_frame())
-  on_map = screen.rows[1 + valley.barn.y][2 * valley.barn.x]
-  in_legend = screen.rows[20].first_where(glyph => glyph.char == '▟') else panic("there's no barn")
-  expect on_map.char == '▟' and on_map.style.background == :usual
-  expect on_map != in_legend
+  in_legend = screen.legend("barn")
+  expect screen.mark(valley.barn) == "▟▙" and screen.paper(valley.barn) == :usual
+  expect in_legend.mark == "▟▙" and in_legend.style != screen.style(valley.barn)
 }
 
 // Whether a cell has the pattern of the patch or its color, or is in reverse video.
 fn is_highlighted(screen: Screen, cell: valley.Cell) -> Bool {
-  (_, patch_paper) = screen.legend("patch")
+  patch_paper = screen.legend("patch").paper()
   screen.mark(cell).contains("▒")
     or (patch_paper != :usual and screen.paper(cell) == patch_paper)
-    or screen.rows[1 + cell.y][2 * cell.x].style.reverse
+    or screen.style(cell).reverse
 }
 
 test "the terminal highlights just the patch, whatever colors it has" {
@@ -139,8 +138,7 @@ test "with 16 colors, a field can be seen through the patch" {
   Stdin.after(2s, "q")
   expect main() == 0
 
-  stubble =
-    Screen.of(last_frame()).rows[1..20].flat_map(row => row.filter(glyph => glyph.char == ','))
+  stubble = Screen.of(last_frame()).map_glyphs().filter(glyph => glyph.char == ',')
   expect not stubble.is_empty()
     and stubble.all(glyph => glyph.style.color != glyph.style.background)
 }
@@ -195,12 +193,12 @@ test "on any terminal, each cell of the survey looks like the panel's key to its
   for sill in Sill.all.filter(sill => keys.contains("{sill.key}")) { _ = planned.fill(sill) }
   survey = Survey.new(planned)
 
-  grade_keys = screen.rows[11..15].map(row => copy row[57..59])
-  marks = grade_keys.map(key => "{key[0].char}{key[1].char}")
+  key = screen.grade_key()
+  marks = key.map(sample => sample.mark)
   expect Set.of(marks).size == 4
   for cell in valley.all_cells {
     grade = Int(survey.grade(cell))
-    expect screen.paper(cell) == grade_keys[grade][0].style.background
+    expect screen.paper(cell) == key[grade].paper()
     if is_covered(cell, week) {
       expect not marks.has(screen.mark(cell))
     } else {

@@ -45,20 +45,19 @@ test "the map shows the patch, a margin two cells deep, and all that stands in t
   set_time_limit(120s)
   var seen = Set<Text>()
   watch_week(4, (state, screen) => {
-    (patch_mark, patch_paper) = screen.legend("patch")
-    (margin_mark, margin_paper) = screen.legend("margin")
-    (_, fog) = screen.legend("cart")
-    expect (patch_mark, margin_mark) == ("▒▒", "░░")
-    expect Set.of([patch_paper, margin_paper, fog]).size == 3
+    (in_patch, in_margin) = (screen.legend("patch"), screen.legend("margin"))
+    fog = screen.legend("cart").paper()
+    expect (in_patch.mark, in_margin.mark) == ("▒▒", "░░")
+    expect Set.of([in_patch.paper(), in_margin.paper(), fog]).size == 3
 
     patch = state.game.tracker.report.warning.patch.cells()
     for cell in valley.all_cells {
       (pattern, paper): (Str?, tui.Color) = if patch.has(cell) {
-        ("▒▒", patch_paper)
+        ("▒▒", in_patch.paper())
       } else if patch.any(
         other => (other.x - cell.x).abs() <= 2 and (other.y - cell.y).abs() <= 2
       ) {
-        ("░░", margin_paper)
+        ("░░", in_margin.paper())
       } else {
         (none, fog)
       }
@@ -90,7 +89,7 @@ test "a sill's color tells a rippling, fresh, low or dry glass, and a planned or
         some(water) => if water <= 400 { :low_water } else { :water }
       }
 
-      expect screen.rows[1 + sill.cell.y][2 * sill.cell.x].style.color == :numbered(ink.color)
+      expect screen.style(sill.cell).color == :numbered(ink.color)
       seen.add(ink)
     }
   })
@@ -109,11 +108,11 @@ test "the survey's map shows each cell's grade for the planned glasses, as its k
   expect screen.section("SURVEY")[3..]
     == ["++ up to 20 cells", "+  up to 40 cells", "-  up to 100 cells", "   more than that"]
 
-  keys = screen.rows[11..15].map(row => row[57].style.background)
-  expect Set.of(keys).size == 4
+  papers = screen.grade_key().map(sample => sample.paper())
+  expect Set.of(papers).size == 4
   for cell in valley.all_cells {
     at = Int(survey.grade(cell))
-    expect screen.paper(cell) == keys[at]
+    expect screen.paper(cell) == papers[at]
     expect screen.mark(cell)
       == (thing_on(cell, player.state.game) else ["++", "+ ", "- ", "  "][at])
   }
@@ -122,9 +121,9 @@ test "the survey's map shows each cell's grade for the planned glasses, as its k
 test "the survey's legend leaves out the patch and the margin" {
   var player = Player.new()
   scenery = "▲  hay  o= cart  ▇a glass  ▟▙ barn  () well  @  you  ♪ bell"
-  expect player.screen().line(20).trim_end() == "▒▒ patch  ░░ margin  {scenery}"
+  expect player.screen().legend_line().trim_end() == "▒▒ patch  ░░ margin  {scenery}"
   player.press("\t")
-  expect player.screen().line(20).trim_end() == scenery
+  expect player.screen().legend_line().trim_end() == scenery
 }
 
 test "each evening's map shows the trail and the flattened hay, and all that its legend lists" {
@@ -137,9 +136,9 @@ test "each evening's map shows the trail and the flattened hay, and all that its
     game = player.state.game
     feet = game.footprints()
     expect feet.size >= 30
-    expect screen.legend("footprint").0 == "●:" and screen.legend("giant").0 == "Zz"
+    expect screen.legend("footprint").mark == "●:" and screen.legend("giant").mark == "Zz"
     for cell in valley.all_cells {
-      expect (screen.paper(cell) == screen.legend("footprint").1) == feet.has(cell)
+      expect (screen.paper(cell) == screen.legend("footprint").paper()) == feet.has(cell)
       expect screen.mark(cell)
         == if cell == feet.last() {
           "Zz"
@@ -167,7 +166,7 @@ test "a flattened stack shows on the trail, unless he's asleep on it" {
 
   screen = player.screen()
   expect screen.mark(bed) == "Zz" and screen.mark(ruin) == "__"
-  expect screen.paper(ruin) == screen.legend("footprint").1
+  expect screen.paper(ruin) == screen.legend("footprint").paper()
   for foot in player.state.game.footprints() {
     expect foot == bed or foot == ruin or screen.mark(foot) == "●:"
   }
@@ -186,8 +185,7 @@ test "a glass that's rippling as evening falls shows its level until the next da
   screen = player.screen()
   for sill in [Sill.bakery, :chapel, :inn] {
     expect game.tracker.is_rippling(sill) and screen.mark(sill.cell) == "▁{sill.key}"
-    expect screen.rows[1 + sill.cell.y][2 * sill.cell.x].style.color
-      == :numbered(Ink.low_water.color)
+    expect screen.style(sill.cell).color == :numbered(Ink.low_water.color)
   }
 }
 

@@ -5,7 +5,7 @@ test "the news counts the carts, or names one that's been surprised" {
   var surprises = 0
   watch_week(4, (state, screen) => {
     carts = state.game.carts
-    line = screen.line(21)
+    line = screen.news()
     if line.starts_with("THUD!") {
       surprises += 1
       expect carts.any(cart => {

@@ -1,4 +1,5 @@
-import ./player { Player, Screen, watch_week }
+import ./player { Player, watch_week }
+import ./screen { Screen }
 import ./tremors { Tremor }
 import ./valley { Cell }
 

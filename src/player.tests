@@ -2,8 +2,9 @@
 import extra/term_ui as ui
 import extra/tui { Frame }
 import ./app { App }
+import ./screen { Screen }
 import ./tracking
-import ./valley { Cell, Sill }
+import ./valley { Sill }
 import ./view
 
 const tick = Duration.from_ms(tracking.tick_millis)
@@ -27,6 +28,8 @@ pub fn Player.look(edit self) -> Frame {
     view.show(edit @state, has_colors: true)
   })
 }
+
+pub fn Player.screen(edit self) -> Screen { Screen.of(@look()) }
 
 pub fn Player.sees(edit self, text: Str) -> Bool { @look().text().contains(text) }
 
@@ -68,58 +71,4 @@ pub fn watch_week(seed: Int, check: fn(App, Screen), rings_bells: Bool = false) 
 
     player.press("\r")
   }
-}
-
-// One column of one row.
-pub data Glyph { char: Char, style: tui.Style }
-
-pub data Screen { rows: List<List<Glyph>> }
-
-pub fn Player.screen(edit self) -> Screen { Screen.of(@look()) }
-
-pub fn Screen.of(frame: Frame) -> Screen {
-  var rows = frame.runs().map(runs => {
-    runs.flat_map(run => run.text.char_list().map(char => Glyph { char, style: run.style }))
-  })
-
-  // A terminal's row ends at the last thing that can be seen on it.
-  for edit row in rows {
-    row.grow_to(frame.columns, Glyph { char: ' ', style: tui.Style {} })
-  }
-
-  Screen { rows }
-}
-
-fn text_of(glyphs: [Glyph]) -> Text { glyphs.map(glyph => "{glyph.char}").join("") }
-
-// The panel's lines from the one that starts with `title` to the next blank line.
-pub fn Screen.section(self, title: Str) -> List<Text> {
-  lines = @rows[1..20].map(row => "{text_of(row[57..]).trim_end()}")
-  top = lines.find_where(line => line.starts_with(title)) else panic("there's no {title}")
-  size = lines[top..].find_where(line => line.is_empty()) else lines.size - top
-  copy lines[top..top + size]
-}
-
-pub fn Screen.map(self) -> List<List<Glyph>> { @rows[1..20].map(row => copy row[..56]) }
-
-// The color behind a cell of the map.
-pub fn Screen.paper(self, cell: Cell) -> tui.Color {
-  @rows[1 + cell.y][2 * cell.x].style.background
-}
-
-// The two characters of a cell of the map, which are all that a terminal without colors shows.
-pub fn Screen.mark(self, cell: Cell) -> Text { text_of(@rows[1 + cell.y][2 * cell.x..][..2]) }
-
-pub fn Screen.line(self, row: Int) -> Text { text_of(@rows[row]) }
-
-// The mark that the legend gives this meaning, and the color behind it.
-pub fn Screen.legend(self, meaning: Str) -> (Text, tui.Color) {
-  row = @rows[20]
-  for at in 0..row.size - 3 {
-    if text_of(row[at + 3..]).starts_with(meaning) {
-      return (text_of(row[at..at + 2]), row[at].style.background)
-    }
-  }
-
-  panic("the legend has no {meaning}")
 }

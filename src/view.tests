@@ -5,15 +5,6 @@ import ./player { Player, watch_week }
 import ./valley
 import ./week
 
-// The color behind each cell of the map.
-fn Player.backgrounds(edit self) -> List<tui.Color> {
-  lines = @look()
-    .runs()
-    .map(line => line.flat_map(run => { List.filled(run.text.char_count(), run.style.background) }))
-
-  valley.all_cells.map(cell => lines[1 + cell.y][2 * cell.x])
-}
-
 test "the map shows the barn, the well and the sills" {
   var player = Player.new()
   expect player.sees("▟▙") and player.sees("()") and player.sees("⌂a")
@@ -107,11 +98,11 @@ test "the header gives the day, the daylight that's left, the hay and the false 
   watch_week(4, (state, screen) => {
     (today, tally) = (state.game.today, state.game.tally())
     light = (1200 - today.ticks).ceil_div(75)
-    expect screen.line(0).words().list().join(" ")
+    expect screen.header().words().list().join(" ")
       == "{today.day.title} {"━".repeat(light)}{"┄".repeat(16 - light)} "
         + "Hay in the barn {tally.delivered}/340 False alarms {tally.false_alarms}"
 
-    expect screen.line(23).starts_with("a-l fill")
+    expect screen.key_line().starts_with("a-l fill")
   })
 }
 
@@ -122,8 +113,9 @@ test "the highlighted cells are the clerk's patch" {
   player.wait(7s)
   patch = player.state.game.tracker.report.warning.patch
   expect player.sees("Patch of {patch.size()} cell") and player.sees("+0 ±70 ms")
-  for index, color in player.backgrounds() {
-    expect (color == :numbered(inks.Paper.patch.color)) == patch.has(valley.all_cells[index])
+  screen = player.screen()
+  for cell in valley.all_cells {
+    expect (screen.paper(cell) == :numbered(inks.Paper.patch.color)) == patch.has(cell)
   }
 }
 
@@ -189,11 +181,11 @@ test "the survey stops the clock, follows the errands, and closes when the clock
   var player = Player.new()
   player.press(" \t")
   expect player.sees("SURVEY") and not player.state.is_running()
-  empty = player.backgrounds()
+  empty = player.screen().papers()
   player.press("abc")
-  expect player.backgrounds() != empty
+  expect player.screen().papers() != empty
   player.press("\x7f\x7f")
-  expect player.backgrounds() == empty
+  expect player.screen().papers() == empty
   player.press(" ")
   expect player.sees("CLERK'S NOTES") and player.state.is_running()
 }
@@ -216,7 +208,7 @@ test "help gives the timing errors and the goal" {
 test "the help and the key line explain bells, and nothing is cut off" {
   var player = Player.new()
   player.press(each("", " "))
-  keys = player.screen().line(23)
+  keys = player.screen().key_line()
   expect keys.contains("r bell") and keys.trim_end().ends_with("q quit")
   player.press("?")
   for text in [
@@ -249,7 +241,7 @@ test "the day's screen gives ! while it has two errands to work on" {
   player.press("a" + each("", " ", "  ", "\t"))
   expect not player.sees("! urgent")
   player.press("b")
-  expect player.screen().line(22).ends_with("  ! urgent")
+  expect player.screen().prompt().ends_with("  ! urgent")
   player.press("r")
   expect not player.sees("! urgent")
 }
@@ -257,7 +249,7 @@ test "the day's screen gives ! while it has two errands to work on" {
 test "the mention of ! hides none of the longest news" {
   var player = Player.new()
   player.press("abcd")
-  expect player.screen().line(22)
+  expect player.screen().prompt()
     == "No glass to spare. Fetch one first, with Shift and its sill's letter.   ! urgent"
 }
 
@@ -502,11 +494,11 @@ test "r does nothing in the evening" {
 test "the survey ignores a bell that's sounding" {
   var player = Player.new(seed: 5)
   player.press("bkj\t")
-  planned = player.backgrounds()
+  planned = player.screen().papers()
   player.press("rj ")
   while not player.state.game.carrier.errands.is_empty() { player.state.tick() }
   player.press("\t")
-  expect player.sees("♪j") and player.backgrounds() == planned
+  expect player.sees("♪j") and player.screen().papers() == planned
 }
 
 // These counts were taken before the game had `!`.
