@@ -2,20 +2,6 @@
 import random
 import ./player { Player }
 
-// The keys of the errands on the list.
-fn Player.errands(self) -> Text {
-  @state.game.carrier.errands.map(errand => keys_for(errand)).join(" ")
-}
-
-// Runs the clock until the first errand is done.
-fn Player.finish_errand(edit self) {
-  size = @state.game.carrier.errands.size
-  while @state.game.carrier.errands.size == size {
-    expect @state.is_running()
-    @state.tick()
-  }
-}
-
 fn Player.sills_with_glass(self) -> List<Sill> {
   Sill.all.filter(sill => @state.game.glasses.water_at(sill) is not none)
 }
@@ -149,7 +135,7 @@ test "a fetch goes ahead of two refills, and the day stays paused" {
 test "! does nothing in the evening, and the morning has the old order and no ripple" {
   var player = Player.new(seed: 5)
   player.press("abc ")
-  for _ in 0..1199 { player.state.tick() }
+  player.skip_ticks(1199)
   player.press("ab")
   player.state.tick()
   expect player.state.stage is :evening and player.state.game.tracker.is_rippling(:inn)
@@ -285,7 +271,7 @@ test "whatever is ordered, and however long before, ! hurries the right errand" 
         player.press("\x7f")
         asked = none
       }
-      7 => for _ in 0..rng.below(70) { player.state.tick() }
+      7 => player.skip_ticks(rng.below(70))
       else => player.hurry_and_check(asked.take())
     }
 

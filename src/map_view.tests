@@ -131,7 +131,7 @@ test "each evening's map shows the trail and the flattened hay, and all that its
   var player = Player.new(seed: each(1, 4, 60)), seen = Set<Text>()
   for _ in 0..7 {
     player.press("abc ")
-    while player.state.is_running() { player.state.tick() }
+    player.play_until_evening()
     screen = player.screen()
     game = player.state.game
     feet = game.footprints()
@@ -160,7 +160,7 @@ test "each evening's map shows the trail and the flattened hay, and all that its
 test "a flattened stack shows on the trail, unless he's asleep on it" {
   var player = Player.new(seed: 60)
   player.press("abc ")
-  while player.state.is_running() { player.state.tick() }
+  player.play_until_evening()
   (bed, ruin) = (Cell { x: 15, y: 1 }, Cell { x: 15, y: 2 })
   expect player.state.game.hay.ruins == Set.of([bed, ruin])
 
@@ -177,7 +177,7 @@ test "a flattened stack shows on the trail, unless he's asleep on it" {
 test "a glass that's rippling as evening falls shows its level until the next day starts" {
   var player = Player.new(seed: 5)
   player.press("abc ")
-  while player.state.is_running() { player.state.tick() }
+  player.play_until_evening()
 
   // The evening, the morning, and the morning's survey and list of bells.
   player.press(each("", "\r", "\r\t", "\rr"))
@@ -192,7 +192,7 @@ test "a glass that's rippling as evening falls shows its level until the next da
 test "a ripple goes on once the next day starts, and stays through a pause" {
   var player = Player.new(seed: 5)
   player.press("abc ")
-  while player.state.is_running() { player.state.tick() }
+  player.play_until_evening()
   player.press("\r ")
   player.wait(50ms)
   player.press(each("", " ", "\t"))
@@ -222,7 +222,7 @@ test "a house is marked for the 8 seconds that its bell sounds, with a glass or 
 test "a bell falls silent at evening, and doesn't sound in the morning" {
   var player = Player.new()
   player.press(" ")
-  for _ in 0..1150 { player.state.tick() }
+  player.skip_ticks(1150)
   player.press("rd")
   player.wait(2450ms)
   expect player.sees("♪d")

@@ -40,7 +40,7 @@ test "each morning names the new farm, and a new glass only on Wednesday and Sat
   for day in week.Day.all[1..] {
     before = player.state.game.farms()
     player.press(" ")
-    while player.state.is_running() { player.state.tick() }
+    player.play_until_evening()
     player.press("\r")
     [farm] = player.state.game.farms().filter(farm => not before.has(farm)) else panic("one farm")
     expect player.sees("{farm.sill.title} Farm ({farm.sill.key}) has been cleared.")

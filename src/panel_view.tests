@@ -120,11 +120,11 @@ test "the errands and the jug are shown, in the survey too" {
   expect player.screen().section("YOUR ERRANDS")[1..] == ["Fill a Bakery"]
   expect player.screen().section("GLASSES") == ["GLASSES       3 in hand"]
   player.press("bcAd ")
-  while player.state.game.carrier.errands.size > 2 { player.state.tick() }
+  for _ in 0..3 { player.finish_errand() }
   expect player.screen().section("YOUR ERRANDS")
     == ["YOUR ERRANDS    jug ○○○", "Fetch a Bakery", "then d", "2 rings left today"]
 
-  while player.state.game.carrier.errands.size > 1 { player.state.tick() }
+  player.finish_errand()
   expect player.screen().section("YOUR ERRANDS")[1..] == ["Get water for d Smithy"]
 }
 
@@ -143,7 +143,7 @@ test "each evening shows the day's tally and the week's" {
   var player = Player.new(seed: 4), last_night = Tally {}
   for _ in 0..7 {
     player.press("abc ")
-    while player.state.is_running() { player.state.tick() }
+    player.play_until_evening()
     tally = player.state.game.tally()
     expect player.screen().section("TODAY") == tally_lines("TODAY", tally.since(last_night))
     expect player.screen().section("THIS WEEK") == tally_lines("THIS WEEK", tally)
@@ -260,6 +260,6 @@ test "the evening says of each bell rung that day whether he heard it" {
     == ["BELLS RUNG TODAY", "j Juniper         heard", "b Chapel      not heard"]
 
   player.press("\r ")
-  while player.state.is_running() { player.state.tick() }
+  player.play_until_evening()
   expect not player.sees("BELLS")
 }

@@ -38,11 +38,40 @@ pub fn Player.press(edit self, keys: Str) {
   _ = @look()
 }
 
+// Lets time pass as it does at a terminal, with the screen drawn on each tick.
 pub fn Player.wait(edit self, time: Duration) {
   for _ in 0..time.ms() / tick.ms() {
     @session.advance(tick)
     _ = @look()
   }
+}
+
+// This is quicker than waiting, since it goes around the view and draws nothing.
+pub fn Player.skip_ticks(edit self, ticks: Int) {
+  for _ in 0..ticks { @state.tick() }
+}
+
+pub fn Player.play_until_evening(edit self) {
+  while @state.is_running() { @state.tick() }
+  expect @state.stage is :evening
+}
+
+// Runs the clock until the first errand is done.
+pub fn Player.finish_errand(edit self) {
+  size = @state.game.carrier.errands.size
+  while @state.game.carrier.errands.size == size {
+    expect @state.is_running()
+    @state.tick()
+  }
+}
+
+pub fn Player.finish_all_errands(edit self) {
+  while not @state.game.carrier.errands.is_empty() { @finish_errand() }
+}
+
+// The keys of the errands on the list.
+pub fn Player.errands(self) -> Text {
+  @state.game.carrier.errands.map(errand => app.keys_for(errand)).join(" ")
 }
 
 // Plays a week, and shows `check` the screen every three seconds, and whenever a cart is surprised.

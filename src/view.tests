@@ -145,16 +145,16 @@ test "the player is told of a low glass, and then a dry one" {
   var player = Player.new()
   sunny = player.state.game.today.sunny_sills[0]
   player.press("{sunny.key} ")
-  for _ in 0..550 { player.state.tick() }
+  player.skip_ticks(550)
   expect player.sees("The glass at {sunny.key} is low")
-  for _ in 0..150 { player.state.tick() }
+  player.skip_ticks(150)
   expect player.sees("The glass at {sunny.key} is dry")
 }
 
 test "evening shows the footprints and the tally, and only Enter leads on to morning" {
   var player = Player.new()
   player.press("abc ")
-  while player.state.is_running() { player.state.tick() }
+  player.play_until_evening()
   player.press("a ")
   expect player.sees("Zz") and player.sees("●:") and player.sees("Loads brought in")
   expect player.state.game.carrier.errands.is_empty()
@@ -167,7 +167,7 @@ test "Sunday ends with a verdict, and only then does n start a new week" {
   var player = Player.new()
   for _ in 0..7 {
     player.press(" ")
-    while player.state.is_running() { player.state.tick() }
+    player.play_until_evening()
     if not player.state.game.is_over() { player.press("n\r") }
   }
 
@@ -338,7 +338,7 @@ test "a window that's too small still asks for the second q" {
 test "on every screen, large or small, q either quits or asks for another that does" {
   var player = Player.new()
   player.press(" ")
-  for _ in 0..each(0, 1, week.ticks_per_day) { player.state.tick() }
+  player.skip_ticks(each(0, 1, week.ticks_per_day))
   player.press(each("", " ", "\t", "?", "D", "\r", "r"))
   player.session.resize(each((20, 5), (79, 24), (80, 1), (80, 23), (80, 24), (120, 40)))
 
@@ -436,7 +436,7 @@ test "r lists the bells, and two can be ordered at built houses that differ" {
 
   expect player.state.game.carrier.errands == [:ring(:juniper), :ring(:bakery)]
   player.press(" ")
-  while not player.state.game.carrier.errands.is_empty() { player.state.tick() }
+  player.finish_all_errands()
   expect player.sees("3 in hand") and player.sees("jug ●●●") and player.sees("0 rings left")
 }
 
@@ -486,7 +486,7 @@ test "any other key just closes the list of bells" {
 test "r does nothing in the evening" {
   var player = Player.new()
   player.press(" ")
-  while player.state.is_running() { player.state.tick() }
+  player.play_until_evening()
   player.press("rar\r")
   expect player.sees("Tuesday") and player.state.game.carrier.errands.is_empty()
 }
@@ -496,7 +496,7 @@ test "the survey ignores a bell that's sounding" {
   player.press("bkj\t")
   planned = player.screen().papers()
   player.press("rj ")
-  while not player.state.game.carrier.errands.is_empty() { player.state.tick() }
+  player.finish_all_errands()
   player.press("\t")
   expect player.sees("♪j") and player.screen().papers() == planned
 }
@@ -509,7 +509,7 @@ test "a week of fills, fetches, rings and Backspaces plays as it always has" {
     player.press(" ")
     for keys in ["ajk", "rjAbc\x7f", "jkrd\x7f", "Barkj", "kaj"] {
       player.press(keys)
-      for _ in 0..week.ticks_per_day / 5 { player.state.tick() }
+      player.skip_ticks(week.ticks_per_day / 5)
     }
 
     player.press("\r")
@@ -546,7 +546,7 @@ test "the week after the highest seed's is the lowest seed's" {
   var player = Player.new(seed: Int.max_value()), twin = Player.new(seed: Int.min_value())
   for _ in 0..7 {
     player.press(" ")
-    while player.state.is_running() { player.state.tick() }
+    player.play_until_evening()
     player.press("\r")
   }
 
