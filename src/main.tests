@@ -3,6 +3,7 @@ import sockets { FakeSignals }
 import system { FakeEnv, FakeLog, FakeStdin, FakeStdout }
 import unix { FakeTerminal }
 import extra/tui
+import ./fixtures { glasses_on }
 import ./game { Game }
 import ./screen { Screen }
 import ./survey { Survey }
@@ -15,12 +16,20 @@ with Env = FakeEnv.new(),
   Stdout, Console = FakeStdout.new(),
   Terminal = FakeTerminal.new()
 
-// Only what has changed is redrawn, so the output is replayed until the game leaves its screen.
-fn last_frame() -> tui.Frame {
+// Presses these keys on Monday morning, and returns what the terminal shows after `wait`.
+fn screen_after(seed: Int?, keys: Str, wait: Duration = 1s) -> Screen {
+  if seed is some(number) { Env.arguments = ["--seed", "{number}"] }
+  Stdin.after(1s, "\r" + keys)
+
+  // Once Space has started the day, it takes a second q to quit.
+  Stdin.after(1s + wait, if keys.contains(" ") { "qq" } else { "q" })
+  expect main() == 0
+
+  // Only what has changed is redrawn, so the output is replayed until the game leaves its screen.
   var pane = tui.Pane.new(80, 24, 0)
   end = Stdout.out.find_bytes("\x1b[?1049l") else panic("it stayed on its screen")
   _ = pane.push(Stdout.out[..end])
-  pane.frame(0)
+  Screen.of(pane.frame(0))
 }
 
 test "q quits, and the terminal is put back" {
@@ -78,24 +87,19 @@ test "a seed has to be a number" {
 test "a seed chooses the farms" {
   run_as_written()
   seed = each(1, 5, 6)
-  Env.arguments = ["--seed", "{seed}"]
-  Stdin.after(1s, "\r")
-  Stdin.after(2s, "q")
-  expect main() == 0
-  (shown, week) = (last_frame().text(), Game.new(seed))
-  for sill in Sill.all { expect shown.contains("⌂{sill.key}") == week.is_built(sill) }
+  (screen, week) = (screen_after(seed, ""), Game.new(seed))
+  for sill in Sill.all {
+    expect (screen.mark(sill.cell) == "⌂{sill.key}") == week.is_built(sill)
+  }
 }
 
 test "without colors, a barn that's in the patch doesn't look like one outside it" {
   run_as_written()
   Env.vars["TERM"] = "xterm-256color"
   Env.vars["NO_COLOR"] = "1"
-  Stdin.after(1s, "\r")
-  Stdin.after(2s, "q")
-  expect main() == 0
 
   // The first patch is the whole valley, and the legend's barn is on clear ground.
-  screen = Screen.of(last_frame())
+  screen = screen_after(seed: none, keys: "")
   in_legend = screen.legend("barn")
   expect screen.mark(valley.barn) == "▟▙" and screen.paper(valley.barn) == :usual
   expect in_legend.mark == "▟▙" and in_legend.style != screen.style(valley.barn)
@@ -115,16 +119,11 @@ test "the terminal highlights just the patch, whatever colors it has" {
   Env.vars["TERM"] = each("xterm-256color", "xterm")
   if each(false, true) { Env.vars["NO_COLOR"] = "1" }
   (seed, ticks) = each((1, 100), (2, 200), (5, 180), (6, 300))
-  Env.arguments = ["--seed", "{seed}"]
-  Stdin.after(1s, "\rabc ")
-  Stdin.after(1025ms + 50ms * ticks, "qq")
-  expect main() == 0
+  screen = screen_after(seed, "abc ", wait: 25ms + 50ms * ticks)
 
   var week = Game.new(seed)
   for sill in [Sill.bakery, :chapel, :inn] { week.order(:fill(sill)) }
   for _ in 0..ticks { week.tick() }
-
-  screen = Screen.of(last_frame())
   for cell in valley.all_cells {
     expect is_highlighted(screen, cell) == week.tracker.report.warning.patch.has(cell)
   }
@@ -133,12 +132,7 @@ test "the terminal highlights just the patch, whatever colors it has" {
 test "with 16 colors, a field can be seen through the patch" {
   run_as_written()
   Env.vars["TERM"] = "xterm"
-  Env.arguments = ["--seed", "5"]
-  Stdin.after(1s, "\r")
-  Stdin.after(2s, "q")
-  expect main() == 0
-
-  stubble = Screen.of(last_frame()).map_glyphs().filter(glyph => glyph.char == ',')
+  stubble = screen_after(5, "").map_glyphs().filter(glyph => glyph.char == ',')
   expect not stubble.is_empty()
     and stubble.all(glyph => glyph.style.color != glyph.style.background)
 }
@@ -146,20 +140,7 @@ test "with 16 colors, a field can be seen through the patch" {
 test "a sounding bell is marked without colors too" {
   run_as_written()
   Env.vars["NO_COLOR"] = "1"
-  Env.arguments = ["--seed", "5"]
-  Stdin.after(1s, "\rrd ")
-  Stdin.after(3s, "qq")
-  expect main() == 0
-  expect Screen.of(last_frame()).mark(Sill.smithy.cell) == "♪d"
-}
-
-// Plays these keys on Monday morning, and returns what the terminal then shows.
-fn screen_after(seed: Int, keys: Str) -> Screen {
-  Env.arguments = ["--seed", "{seed}"]
-  Stdin.after(1s, "\r" + keys)
-  Stdin.after(2s, "q")
-  expect main() == 0
-  Screen.of(last_frame())
+  expect screen_after(5, "rd ", wait: 2s).mark(Sill.smithy.cell) == "♪d"
 }
 
 test "with 16 colors or none, woods and ponds show their whole grade, but only in the survey" {
@@ -189,9 +170,7 @@ test "on any terminal, each cell of the survey looks like the panel's key to its
   screen = screen_after(seed, keys + "\t")
 
   week = Game.new(seed)
-  var planned = copy week.glasses
-  for sill in Sill.all.filter(sill => keys.contains("{sill.key}")) { _ = planned.fill(sill) }
-  survey = Survey.new(planned)
+  survey = Survey.new(glasses_on(Sill.all.filter(sill => keys.contains("{sill.key}"))))
 
   key = screen.grade_key()
   marks = key.map(sample => sample.mark)

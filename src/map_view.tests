@@ -1,5 +1,6 @@
 // These tests compare the map, cell by cell, with what the legend and README.md say that it means.
 import colors
+import ./fixtures { glasses_on }
 import ./player { Player, watch_week }
 
 fn cart_mark(cart: carts.Cart, game: Game) -> Text {
@@ -100,10 +101,7 @@ test "a sill's color tells a rippling, fresh, low or dry glass, and a planned or
 test "the survey's map shows each cell's grade for the planned glasses, as its key says" {
   var player = Player.new()
   player.press("abcAd\t")
-  var planned = glasses.Glasses.new(3)
-  for sill in [Sill.chapel, :inn, :smithy] { _ = planned.fill(sill) }
-
-  survey = Survey.new(planned)
+  survey = Survey.new(glasses_on([:chapel, :inn, :smithy]))
   screen = player.screen()
   expect screen.section("SURVEY")[3..]
     == ["++ up to 20 cells", "+  up to 40 cells", "-  up to 100 cells", "   more than that"]

@@ -1,8 +1,6 @@
-fn survey_of(sills: [Sill]) -> Survey {
-  var glasses = Glasses.new(sills.size)
-  for sill in sills { _ = glasses.fill(sill) }
-  Survey.new(glasses)
-}
+import ./fixtures { glasses_on }
+
+fn survey_of(sills: [Sill]) -> Survey { Survey.new(glasses_on(sills)) }
 
 test "one glass is lost everywhere" { expect survey_of([:inn]).grades.all(grade => grade is :lost) }
 
@@ -13,8 +11,7 @@ test "a survey is sharp between the glasses, and worse outside them" {
 }
 
 test "a survey allows a low glass twice the error, and leaves out a dry one" {
-  var glasses = Glasses.new(4)
-  for sill in [Sill.elm, :gorse, :juniper, :larch] { _ = glasses.fill(sill) }
+  var glasses = glasses_on([:elm, :gorse, :juniper, :larch])
   glasses.evaporate(:gorse, 800)
   glasses.evaporate(:larch, 1200)
 

@@ -1,10 +1,5 @@
 import ./glasses as all_glasses
-
-fn glasses_on(sills: [Sill]) -> Glasses {
-  var glasses = Glasses.new(sills.size)
-  for sill in sills { _ = glasses.fill(sill) }
-  glasses
-}
+import ./fixtures { glasses_on }
 
 // Runs until the clerk's next report, and returns where the foot landed.
 fn Tracker.follow_step(edit self, glasses: Glasses, rings: [Ring] = []) -> Cell {
