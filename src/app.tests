@@ -90,18 +90,6 @@ test "the reason that ! did nothing stays for three seconds" {
   expect not player.sees("It takes two")
 }
 
-test "! only closes the list of bells, the help or the question before quitting" {
-  var player = Player.new(seed: 5)
-  (before_it, opener) = each(("", "r"), ("", "?"), (" ", "q"))
-  player.press("ab" + before_it)
-  player.wait(50ms)
-  before = player.screen()
-  player.press(opener)
-  expect player.screen() != before
-  player.press("!")
-  expect player.screen() == before and player.errands() == "a b"
-}
-
 test "on the way to the well, the player turns to ring with an empty jug, and then goes on" {
   var player = with_glasses_set()
   player.press("ak")

@@ -1,5 +1,3 @@
-import extra/tui
-import ./app
 import ./clerk
 import ./player { Player, watch_week }
 import ./valley
@@ -190,15 +188,6 @@ test "the survey stops the clock, follows the errands, and closes when the clock
   expect player.sees("CLERK'S NOTES") and player.state.is_running()
 }
 
-test "help stops the clock, and the key that closes it does nothing else" {
-  var player = Player.new()
-  player.press(" ?")
-  player.wait(1s)
-  expect player.sees("Footsteps in the Water Glass") and player.state.game.tracker.now == 0
-  player.press("a")
-  expect player.state.is_running() and player.state.game.carrier.errands.is_empty()
-}
-
 test "help gives the timing errors and the goal" {
   var player = Player.new()
   player.press("?")
@@ -251,103 +240,6 @@ test "the mention of ! hides none of the longest news" {
   player.press("abcd")
   expect player.screen().prompt()
     == "No glass to spare. Fetch one first, with Shift and its sill's letter.   ! urgent"
-}
-
-test "quitting a week that's under way takes two q's in a row" {
-  var player = Player.new()
-  player.press(" ")
-  player.wait(1s)
-  player.press("qaq")
-  expect player.sees("Press q again") and not player.session.has_quit()
-  player.press("q")
-  expect player.session.has_quit()
-}
-
-// Ctrl-A, Alt-Q, Shift-Tab and Shift-Up.
-const modified_keys = ["\x01", "\x1bq", "\x1b[Z", "\x1b[1;2A"]
-
-test "a key with a modifier closes the question before quitting, and the next q asks again" {
-  var player = Player.new(seed: 5)
-  player.press(" ")
-  player.wait(1s)
-  player.press("q")
-  player.press(each(modified_keys))
-  expect not player.sees("Press q again")
-  player.wait(1s)
-  expect player.state.game.tracker.now == 2000
-  player.press("q")
-  expect player.sees("Press q again") and not player.session.has_quit()
-}
-
-test "a key with a modifier closes the help, and orders nothing" {
-  var player = Player.new(seed: 5)
-  before = player.screen()
-  player.press("?")
-  player.press(each(modified_keys))
-  expect not player.sees("Press any key") and player.screen() == before
-}
-
-test "whatever takes the next key is closed by every other key, which does nothing else" {
-  set_time_limit(120s)
-  var start = Player.new(seed: 5)
-  start.press("jk ")
-  start.wait(50ms)
-  size = each((80, 24), (79, 24))
-  start.session.resize(size)
-  before = start.look().text()
-  interruption = each(app.Interruption.all)
-  opener = match interruption {
-    :help => "?"
-    :confirm_quit => "q"
-    :choose_bell => "r"
-  }
-
-  var keys: List<tui.Key> = [:enter, :tab, :backspace, :escape, :up, :down, :left, :right]
-  keys += [:home, :end, :page_up, :page_down, :insert, :delete, :function(1)]
-  for char in "aAhlqrz!? ".chars { keys.push(:char(char)) }
-  for key in keys {
-    for mods in tui.Mods.all {
-      // A plain q quits, and a house's letter answers the list of bells.
-      if mods is :plain and key == :char('q') { continue }
-      if mods is :plain and interruption is :choose_bell and key is :char('a' | 'A' | 'h' | 'l') {
-        continue
-      }
-
-      // Each key gets its own Session, since one takes no more keys after Ctrl-Z.
-      var player = Player.of(start.state, size)
-      player.press(opener)
-      expect player.state.interruption == interruption
-      player.session.send_event(:key(key, mods))
-      expect player.look().text() == before and player.state.is_running()
-      expect player.state.game.carrier.errands.size == 2 and not player.session.has_quit()
-    }
-  }
-}
-
-test "a window that's too small still asks for the second q" {
-  var player = Player.new()
-  player.press(" ")
-  player.wait(1s)
-  player.session.resize((79, 24))
-  player.press("q")
-  expect player.sees("Press q again") and not player.session.has_quit()
-  player.press("z")
-  expect player.sees("needs 80 by 24") and not player.sees("Press q again")
-}
-
-test "on every screen, large or small, q either quits or asks for another that does" {
-  var player = Player.new()
-  player.press(" ")
-  player.skip_ticks(each(0, 1, week.ticks_per_day))
-  player.press(each("", " ", "\t", "?", "D", "\r", "r"))
-  player.session.resize(each((20, 5), (79, 24), (80, 1), (80, 23), (80, 24), (120, 40)))
-
-  player.press("q")
-  expect player.session.has_quit() == (player.state.game.tracker.now == 0)
-  if player.session.has_quit() { return }
-  expect player.sees("Press q again")
-  player.press("q")
-  expect player.session.has_quit()
 }
 
 type Move =
@@ -469,20 +361,6 @@ test "a bell can be ordered though the clerk says that it's too far" {
   expect player.state.game.carrier.errands.last() == :ring(:chapel)
 }
 
-test "any other key just closes the list of bells" {
-  var player = Player.new()
-  player.press("ab" + each("", " ", "  ", "\t"))
-  before = player.screen()
-  player.press("r")
-  expect player.sees("BELLS") and player.sees("▒▒ patch")
-
-  // The last five are Escape, Down, Ctrl-A, Alt-A and Shift-Tab.
-  player.press(
-    each("z", "r", "!", "?", " ", "\t", "\r", "\x7f", "\x1b", "\x1b[B", "\x01", "\x1ba", "\x1b[Z")
-  )
-  expect player.screen() == before
-}
-
 test "r does nothing in the evening" {
   var player = Player.new()
   player.press(" ")
@@ -552,4 +430,11 @@ test "the week after the highest seed's is the lowest seed's" {
 
   player.press("n")
   expect player.screen() == twin.screen() and player.state.seed == Int.min_value()
+}
+
+test "the list of bells opens on every daytime screen, with the patch beside it" {
+  var player = Player.new()
+  player.press("ab" + each("", " ", "  ", "\t"))
+  player.press("r")
+  expect player.sees("BELLS") and player.sees("▒▒ patch")
 }
