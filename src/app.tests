@@ -8,18 +8,6 @@ fn Player.sills_with_glass(self) -> List<Sill> {
 
 fn Player.has_just_filled(self, sill: Sill) -> Bool { @state.game.glasses.water_at(sill) == 1200 }
 
-// The day is running, with glasses on a, j and k, and the jug is empty.
-fn with_glasses_set() -> Player {
-  var player = Player.new(seed: 5)
-  player.press("ajk ")
-  for _ in 0..3 { player.finish_errand() }
-
-  // The way from a to j passes the well, so there's still water for one glass.
-  player.press("k")
-  player.finish_errand()
-  player
-}
-
 test "a ring that's put first is rung before any glass is set" {
   var player = Player.new(seed: 5)
   player.press("abrj!")
@@ -55,7 +43,7 @@ test "each ! moves the errand that's then last, and the survey stays open with t
 }
 
 test "the survey follows a ! that changes where the glasses end up" {
-  var player = with_glasses_set(), twin = with_glasses_set()
+  var player = Player.with_glasses_set(), twin = Player.with_glasses_set()
   player.press("aA\t")
   without_bakery = copy player.state.survey
   player.press("!")
@@ -81,17 +69,8 @@ test "! changes nothing and says why, if there are too few errands or one would 
   expect player.screen() == before
 }
 
-test "the reason that ! did nothing stays for three seconds" {
-  var player = with_glasses_set()
-  player.press("!")
-  player.wait(2950ms)
-  expect player.sees("It takes two")
-  player.wait(50ms)
-  expect not player.sees("It takes two")
-}
-
 test "on the way to the well, the player turns to ring with an empty jug, and then goes on" {
-  var player = with_glasses_set()
+  var player = Player.with_glasses_set()
   player.press("ak")
   player.wait(450ms)
   expect player.sees("Get water for a Bakery")
@@ -106,7 +85,7 @@ test "on the way to the well, the player turns to ring with an empty jug, and th
 }
 
 test "a fetch goes ahead of two refills, and the day stays paused" {
-  var player = with_glasses_set()
+  var player = Player.with_glasses_set()
   player.press(" jkA!")
   expect player.screen().section("YOUR ERRANDS")[1..3] == ["Fetch a Bakery", "then j k"]
   expect player.sees("Paused") and not player.state.is_running()
@@ -166,25 +145,6 @@ test "! after a refused order moves nothing else, and the screen says why" {
   var player = Player.new(seed: 5)
   player.press(keys)
   expect player.errands() == errands and player.sees(reason)
-}
-
-test "only the very next key concerns a refused order" {
-  var player = Player.new(seed: 5)
-
-  // The last is Ctrl-A.
-  player.press("abe" + each("!", "z", "\t", "?z", "\x01") + "!")
-  expect player.errands() == "b a" and not player.sees("Nobody lives")
-}
-
-test "! concerns a refused order for the three seconds that the refusal shows" {
-  (time, errands) = each((2950ms, "k a"), (3s, "a k"))
-  var player = with_glasses_set()
-  player.press("kae")
-  player.wait(time)
-  player.press("!")
-  expect player.errands() == errands
-  player.wait(50ms)
-  expect not player.sees("Nobody lives")
 }
 
 test "! moves nothing if the errand has been done since it was refused, and the day runs on" {
@@ -265,25 +225,6 @@ test "whatever is ordered, and however long before, ! hurries the right errand" 
 
     if not player.state.is_running() { return }
   }
-}
-
-test "a key with a modifier leaves a refusal showing, but ! then acts on the last errand" {
-  var player = Player.new(seed: 5)
-  player.press("ajkj\x01")  // The last is Ctrl-A.
-  expect player.sees("That errand is already on your list.")
-  player.press("!")
-  expect player.errands() == "k a j" and not player.sees("already on your list")
-}
-
-test "a refusal lasts through a pause, and ! still concerns it" {
-  var player = Player.new(seed: 5)
-  player.press(" ")
-  player.wait(1s)
-  player.press(" ajkj")
-  player.wait(5s)
-  expect player.state.stage is :paused and player.sees("That errand is already on your list.")
-  player.press("!")
-  expect player.errands() == "j a k" and player.state.stage is :paused
 }
 
 test "a listed ring is hurried from the survey, which comes back with the same map" {

@@ -23,6 +23,18 @@ pub fn Player.of(take state: App, size: (Int, Int) = (80, 24)) -> Player {
   player
 }
 
+// The day is running, with glasses on a, j and k, and the jug is empty.
+pub fn Player.with_glasses_set() -> Player {
+  var player = Player.new(seed: 5)
+  player.press("ajk ")
+  for _ in 0..3 { player.finish_errand() }
+
+  // The way from a to j passes the well, so there's still water for one glass.
+  player.press("k")
+  player.finish_errand()
+  player
+}
+
 pub fn Player.look(edit self) -> Frame {
   @session.render((edit provider) => with ui.View = edit provider {
     view.show(edit @state, has_colors: true)

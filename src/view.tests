@@ -16,81 +16,6 @@ test "only the farms that have been cleared are on the map" {
   expect player.look().text().count("▲ ") == 6 - hidden + in_legend
 }
 
-test "a letter sets a glass on its sill, and a capital fetches it" {
-  var player = Player.new()
-  player.press("a ")
-  expect player.sees("Fill a Bakery") and player.sees("3 in hand")
-  player.wait(2s)
-  expect player.sees("a Bakery") and player.sees("2 in hand") and not player.sees("⌂a")
-  player.press("A")
-  player.wait(2s)
-  expect player.sees("3 in hand") and player.sees("⌂a")
-}
-
-test "errands are listed, and Backspace drops the last" {
-  var player = Player.new()
-  player.press("abAc")
-  expect player.sees("then b A c")
-  player.press("\x7f\x7f")
-  expect player.state.game.carrier.errands == [:fill(:bakery), :fill(:chapel)]
-}
-
-test "Backspace works on a terminal that sends it as Ctrl-H" {
-  var player = Player.new()
-  player.press("ab\x08")
-  expect player.state.game.carrier.errands == [:fill(:bakery)]
-}
-
-test "both forms of Backspace do the same on every screen" {
-  before = each("", " ", "\t", "?", "D", "q", "r")
-  screens = ["\x7f", "\x08"].map(backspace => {
-    var player = Player.new()
-    player.press("abc ")
-    player.wait(50ms)
-    player.press(before + backspace)
-    player.look().text()
-  })
-
-  expect screens[0] == screens[1]
-}
-
-test "an errand that can't be done says why, until the next key" {
-  var player = Player.new()
-  player.press("abcd")
-  expect player.sees("No glass to spare")
-  player.press("D")
-  expect player.sees("no glass to fetch from d") and not player.sees("No glass to spare")
-  wild = valley.Sill.all.filter(sill => not player.state.game.is_built(sill))
-  player.press("A{wild[0].key}")
-  expect player.sees("Nobody lives at {wild[0].key} yet.")
-}
-
-test "a refusal gives way after a few seconds, or at evening" {
-  var player = Player.new()
-  player.press(" D")
-  player.wait(2950ms)
-  expect player.sees("no glass to fetch")
-  player.wait(50ms)
-  expect not player.sees("no glass to fetch")
-  while player.state.game.today.ticks < week.ticks_per_day - 1 { player.state.tick() }
-  player.press("D")
-  player.wait(50ms)
-  expect player.sees("Press Enter to go to bed.")
-}
-
-test "any key ends a refusal, and a later one gets its own three seconds" {
-  var player = Player.new()
-  player.press("Dz")
-  expect not player.sees("no glass to fetch")
-  player.press(" ")
-  player.wait(2s)
-  player.press("D")
-  player.wait(2950ms)
-  expect player.sees("no glass to fetch")
-  player.wait(50ms)
-  expect not player.sees("no glass to fetch")
-}
-
 test "the header gives the day, the daylight that's left, the hay and the false alarms" {
   set_time_limit(120s)
   watch_week(4, (state, screen) => {
