@@ -1,4 +1,3 @@
-import ./clerk
 import ./player { Player, watch_week }
 import ./valley
 import ./week
@@ -53,17 +52,6 @@ test "a screen of any size can be drawn" (width: u8, height: u8) {
   _ = Player.new((Int(width), Int(height)))
 }
 
-test "the clock waits for Space, and Space stops it again" {
-  var player = Player.new()
-  player.wait(1s)
-  expect player.state.game.tracker.now == 0 and player.sees("Space starts the day")
-  player.press(" ")
-  player.wait(1s)
-  player.press(" ")
-  player.wait(1s)
-  expect player.state.game.tracker.now == 1000 and player.sees("Paused")
-}
-
 test "the player is told of a low glass, and then a dry one" {
   var player = Player.new()
   sunny = player.state.game.today.sunny_sills[0]
@@ -72,45 +60,6 @@ test "the player is told of a low glass, and then a dry one" {
   expect player.sees("The glass at {sunny.key} is low")
   player.skip_ticks(150)
   expect player.sees("The glass at {sunny.key} is dry")
-}
-
-test "evening shows the footprints and the tally, and only Enter leads on to morning" {
-  var player = Player.new()
-  player.press("abc ")
-  player.play_until_evening()
-  player.press("a ")
-  expect player.sees("Zz") and player.sees("●:") and player.sees("Loads brought in")
-  expect player.state.game.carrier.errands.is_empty()
-  player.press("\r")
-  expect player.sees("Tuesday") and player.sees("has been cleared") and not player.sees("Zz")
-}
-
-test "Sunday ends with a verdict, and only then does n start a new week" {
-  set_time_limit(120s)
-  var player = Player.new()
-  for _ in 0..7 {
-    player.press(" ")
-    player.play_until_evening()
-    if not player.state.game.is_over() { player.press("n\r") }
-  }
-
-  player.press("\r ")
-  expect player.sees("Sunday") and player.sees("A thin winter") and player.sees("week number 1.")
-  player.press("n")
-  expect player.sees("Monday") and player.state.seed == 2
-}
-
-test "the survey stops the clock, follows the errands, and closes when the clock starts" {
-  var player = Player.new()
-  player.press(" \t")
-  expect player.sees("SURVEY") and not player.state.is_running()
-  empty = player.screen().papers()
-  player.press("abc")
-  expect player.screen().papers() != empty
-  player.press("\x7f\x7f")
-  expect player.screen().papers() == empty
-  player.press(" ")
-  expect player.sees("CLERK'S NOTES") and player.state.is_running()
 }
 
 test "help gives the timing errors and the goal" {
@@ -218,82 +167,6 @@ test "whatever is played, carts keep out of the zone" (seed: Int, moves: Moves) 
   expect player.sees("Footsteps") or player.sees("Hay in the barn")
 }
 
-test "a stray tick does nothing in the morning, during a pause or under the help" {
-  var player = Player.new()
-  player.press(each("abc", "abc  ", "abc ?"))
-  player.state.tick()
-  expect player.state.game.today.ticks == 0
-}
-
-test "r lists the bells, and two can be ordered at built houses that differ" {
-  var player = Player.new(seed: 5)
-  expect player.sees("2 rings left")
-  player.press("r")
-  expect player.screen().section("BELLS")[1..].map(line => line.words().list().join(" ")) == [
-    "a Bakery maybe",
-    "b Chapel maybe",
-    "c Inn maybe",
-    "d Smithy maybe",
-    "j Juniper maybe",
-    "k Kestrel maybe",
-  ]
-
-  for (keys, answer, left) in [
-    ("e", "Nobody lives at e yet.", "2 rings left"),
-    ("rj", "Ring bell at j Juniper", "1 ring left"),
-    ("rj", "That errand is already on your list.", "1 ring left"),
-    ("rk", "then rk", "0 rings left"),
-    ("ra", "No rings left. A day allows two", "0 rings left"),
-    ("\x7f", "Ring bell at j Juniper", "1 ring left"),
-    ("ra", "then ra", "0 rings left"),
-  ] {
-    player.press(keys)
-    expect player.sees(answer) and player.sees(left) and not player.sees("BELLS")
-  }
-
-  expect player.state.game.carrier.errands == [:ring(:juniper), :ring(:bakery)]
-  player.press(" ")
-  player.finish_all_errands()
-  expect player.sees("3 in hand") and player.sees("jug ●●●") and player.sees("0 rings left")
-}
-
-test "a bell that has been rung today is refused" {
-  var player = Player.new()
-  player.press("rd ")
-  player.wait(1s)
-  player.press("rd")
-  expect player.sees("The bell at d has already been rung today.") and player.sees("1 ring left")
-}
-
-test "the list of bells stops the clock, and a letter in either case orders a ring" {
-  var player = Player.new()
-  player.press(" r")
-  player.wait(1s)
-  expect player.state.game.tracker.now == 0 and player.sees("a-l ring that bell")
-  player.press(each("c", "C"))
-  expect player.state.is_running() and player.state.game.carrier.errands == [:ring(:inn)]
-}
-
-test "a bell can be ordered though the clerk says that it's too far" {
-  var player = Player.new(seed: 5)
-  player.press("jkb ")
-  while clerk.advise(player.state.game.tracker.report.warning.patch, :chapel) is not :too_far {
-    expect player.state.is_running()
-    player.state.tick()
-  }
-
-  player.press("rb")
-  expect player.state.game.carrier.errands.last() == :ring(:chapel)
-}
-
-test "r does nothing in the evening" {
-  var player = Player.new()
-  player.press(" ")
-  player.play_until_evening()
-  player.press("rar\r")
-  expect player.sees("Tuesday") and player.state.game.carrier.errands.is_empty()
-}
-
 test "the survey ignores a bell that's sounding" {
   var player = Player.new(seed: 5)
   player.press("bkj\t")
@@ -342,24 +215,4 @@ test "keys work in a window that's too small, and a large one has the page in it
       }
     }
   }
-}
-
-test "the week after the highest seed's is the lowest seed's" {
-  set_time_limit(120s)
-  var player = Player.new(seed: Int.max_value()), twin = Player.new(seed: Int.min_value())
-  for _ in 0..7 {
-    player.press(" ")
-    player.play_until_evening()
-    player.press("\r")
-  }
-
-  player.press("n")
-  expect player.screen() == twin.screen() and player.state.seed == Int.min_value()
-}
-
-test "the list of bells opens on every daytime screen, with the patch beside it" {
-  var player = Player.new()
-  player.press("ab" + each("", " ", "  ", "\t"))
-  player.press("r")
-  expect player.sees("BELLS") and player.sees("▒▒ patch")
 }

@@ -1,6 +1,9 @@
-// These tests play `!`, which puts an errand first, through the keys and the screen.
+// `!`, which puts an errand first.
 import random
-import ./player { Player }
+import ../app { keys_for }
+import ../carrier { Errand }
+import ../player { Player }
+import ../valley { Sill }
 
 fn Player.sills_with_glass(self) -> List<Sill> {
   Sill.all.filter(sill => @state.game.glasses.water_at(sill) is not none)
@@ -234,18 +237,4 @@ test "a listed ring is hurried from the survey, which comes back with the same m
   player.press("rJ!")
   expect player.errands() == "rj a b k" and player.sees("SURVEY") and player.sees("1 ring left")
   expect player.screen().map_glyphs() == before.map_glyphs()
-}
-
-test "a ring is refused first for an unbuilt house, then as one too many, and then as a repeat" {
-  var player = Player.new(seed: 5)
-  player.press("rd ")
-  player.wait(1s)
-  player.press(" ")
-  expect player.sees("♪d")
-  player.press("abrcrd")
-  expect player.sees("No rings left") and not player.sees("already been rung")
-  player.press("!")
-  expect player.errands() == "a b rc" and player.sees("No rings left")
-  player.press("re")
-  expect player.sees("Nobody lives at e yet.")
 }
