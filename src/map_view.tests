@@ -42,6 +42,32 @@ fn expected_mark(cell: Cell, game: Game, pattern: Str?) -> Text {
   "{ground}{pattern.map(text => text.char_list()[1]) else ground}"
 }
 
+test "the map shows the barn, the well and the sills" {
+  var player = Player.new()
+  expect player.sees("▟▙") and player.sees("()") and player.sees("⌂a")
+}
+
+test "only the farms that have been cleared are on the map" {
+  var player = Player.new()
+  expect player.look().text().count("⌂") == 6 and player.look().text().count("o?") == 2
+  hidden = player.state.game.carts.count(cart => player.state.game.hay.stacks.has(cart.cell))
+  in_legend = 1
+  expect player.look().text().count("▲ ") == 6 - hidden + in_legend
+}
+
+test "the highlighted cells are the clerk's patch" {
+  var player = Player.new()
+  expect player.sees("Could be anywhere!")
+  player.press("abc ")
+  player.wait(7s)
+  patch = player.state.game.tracker.report.warning.patch
+  expect player.sees("Patch of {patch.size()} cell") and player.sees("+0 ±70 ms")
+  screen = player.screen()
+  for cell in valley.all_cells {
+    expect (screen.paper(cell) == :numbered(inks.Paper.patch.color)) == patch.has(cell)
+  }
+}
+
 test "the map shows the patch, a margin two cells deep, and all that stands in the valley" {
   set_time_limit(120s)
   var seen = Set<Text>()
@@ -114,6 +140,16 @@ test "the survey's map shows each cell's grade for the planned glasses, as its k
     expect screen.mark(cell)
       == (thing_on(cell, player.state.game) else ["++", "+ ", "- ", "  "][at])
   }
+}
+
+test "the survey ignores a bell that's sounding" {
+  var player = Player.new(seed: 5)
+  player.press("bkj\t")
+  planned = player.screen().papers()
+  player.press("rj ")
+  player.finish_all_errands()
+  player.press("\t")
+  expect player.sees("♪j") and player.screen().papers() == planned
 }
 
 test "the survey's legend leaves out the patch and the margin" {

@@ -27,6 +27,16 @@ test "the news counts the carts, or names one that's been surprised" {
   expect surprises > 0
 }
 
+test "the player is told of a low glass, and then a dry one" {
+  var player = Player.new()
+  sunny = player.state.game.today.sunny_sills[0]
+  player.press("{sunny.key} ")
+  player.skip_ticks(550)
+  expect player.sees("The glass at {sunny.key} is low")
+  player.skip_ticks(150)
+  expect player.sees("The glass at {sunny.key} is dry")
+}
+
 test "the player is told of a spare glass only while there is one" {
   var player = Player.new()
   player.press("ab ")
