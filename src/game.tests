@@ -224,8 +224,9 @@ test "it takes spreading the glasses out to fill the barn" {
   expect spread.false_alarms < huddled.false_alarms * 2 / 3
 }
 
-// These counts were taken before the game had bells. One more random choice would change them.
-test "a week with no ring plays as it always has" {
+// These counts were recorded from the game. They guard the week that a seed stands for: one more
+// random choice, or the same ones in another order, would change them.
+test "a week with no ring ends with its seed's recorded counts" {
   set_time_limit(120s)
   expect play_week(2, spread_out)
     == Tally { delivered: 345, flattened: 29, spilled: 0, surprises: 2, false_alarms: 151 }
