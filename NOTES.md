@@ -32,8 +32,7 @@ These are the rules that neither SPEC.md nor README.md gives.
 
 ### The week and the clock
 - The goal is the same on every seed. The other verdicts change at 260 and 380 loads.
-- Nothing is saved. After Sunday, `n` starts the week with the next seed, and the lowest seed
-  follows the highest.
+- Nothing is saved. The week that `n` starts has the next seed, and the lowest follows the highest.
 - Nothing moves or dries overnight, during a pause, or while the window is too small.
 
 ### The giant

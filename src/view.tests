@@ -1,5 +1,5 @@
 // These tests are of the window's size. Those of the keys are in keys/.
-import ./player { Player, watch_week }
+import ./player { Player }
 
 test "a small window is told what it needs, and the clock waits" {
   var player = Player.new(each((40, 24), (79, 24), (80, 23)))
